@@ -2,4 +2,4 @@
 
 pub module
 
-part tally
+part tally, models

@@ -1,0 +1,62 @@
+// The models that can be fitted, and sets of them to compare.
+
+part of unseen
+
+// The names of two lists, in either order.
+pub type Pair = (Text, Text)
+
+// A log-linear model. Each list finds its own share of the population, and the two lists of each
+// pair may attract or avoid each other. With no pairs, all the lists are independent.
+pub data Model { pairs: List<Pair> = [] }
+
+// Returns a name such as "independent" or "Ann*Bo + Bo*Cy".
+pub fn Model.name(self) -> Text {
+  if @pairs.is_empty() { return "independent" }
+  @pairs.map(((first, second)) => "{first}*{second}").join(" + ")
+}
+
+pub type BadPair = unknown_list(Text) | same_list(Text)
+
+BadPair is Shown {
+  fn text(self) -> Text {
+    match self {
+      :unknown_list(name) => "a model refers to {name}, but no list has that name"
+      :same_list(name) => "a model pairs {name} with itself"
+    }
+  }
+}
+
+// Returns each of the model's pairs once, as the positions of its lists, with the earlier first.
+fn Model.links(self, names: [Text]) -> List<(Int, Int)> fails BadPair {
+  var links = Set<(Int, Int)>()
+  for (first, second) in @pairs {
+    a = names.find(first) else fail :unknown_list(first)
+    b = names.find(second) else fail :unknown_list(second)
+    if a == b { fail :same_list(first) }
+    links.add((min(a, b), max(a, b)))
+  }
+
+  links.into_list()
+}
+
+// Returns every pair of the lists.
+pub fn Tally.pairs(self) -> List<Pair> {
+  var pairs = List<Pair>()
+  for i, first in @names {
+    for second in @names[i + 1..] { pairs.push((first, second)) }
+  }
+
+  pairs
+}
+
+// Returns a model for each choice of at most `most` of these pairs, with the smaller ones first.
+// Without `most`, n pairs give 2^n models.
+pub fn models_from(pairs: [Pair], most: Size? = none) -> List<Model> {
+  var models: List<Model> = [Model {}]
+  for pair in pairs {
+    extendable = models.filter(model => model.pairs.size < (most else pairs.size))
+    models.append(extendable.map(model => Model { pairs: model.pairs + [pair] }))
+  }
+
+  models.sorted_by(model => model.pairs.size)
+}
