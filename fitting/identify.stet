@@ -1,0 +1,112 @@
+// Decides whether the overlaps limit the unseen count under a model. It uses exact integers, since
+// a floating-point fit can't tell a flat likelihood from one that's nearly flat.
+//
+// A *direction* is a change to the model's parameters, written as the change to the logarithm of
+// each cell's expected count. The likelihood never falls along one that leaves the occupied cells
+// alone and raises no empty cell. If such a direction raises the cell of the unseen keys, nothing
+// limits their number from above. If one lowers that cell, nothing keeps their number from zero.
+
+import ./groups { Group, includes }
+
+// A model whose unseen count can do both isn't identified: every count fits equally well.
+pub data Freedom { can_grow: Bool, can_vanish: Bool }
+
+// A number in the search didn't fit in an Int.
+pub data Overflow {}
+
+// Has a number for each cell of a group. Only their signs and ratios matter.
+type Direction = List<Int>
+
+// The search changes a direction by adding multiples of levers. A lever that `holds` a cell is the
+// only one that moves that cell, which is at zero. It lowers the cell, so it can't be subtracted.
+data Lever { direction: Direction, holds: Int? = none }
+
+// Combines the answers for the groups. All of them have to allow growth, and a key that's in two
+// groups rules it out. One group that can empty its cell 0 is enough to leave nobody unseen.
+pub fn freedom(groups: [Group], seen: Int) -> Freedom fails Overflow {
+  var can_grow = groups.sum(group => group.found()) == seen, can_vanish = seen == 0
+  for group in groups {
+    saw_everything = group.found() == seen
+    if not can_grow and not saw_everything { continue }
+    own = group_freedom(group)
+    can_grow = can_grow and own.can_grow
+    can_vanish = can_vanish or (saw_everything and own.can_vanish)
+  }
+
+  Freedom { can_grow, can_vanish }
+}
+
+fn group_freedom(group: Group) -> Freedom fails Overflow {
+  // The term with no lists is the intercept, which applies to every cell.
+  var levers = (group.terms + [0]).map(term => Lever {
+    direction: List.filled_by(group.counts.size, cell => Int(includes(cell, term))),
+  })
+
+  for cell in 1..group.counts.size {
+    if group.counts[cell] > 0 { _ = pin(edit levers, cell) }
+  }
+
+  lowering = pin(edit levers, 0) else return Freedom { can_grow: false, can_vanish: false }
+  Freedom {
+    can_grow: can_avoid_raising(negated(lowering), levers),
+    can_vanish: can_avoid_raising(lowering, levers),
+  }
+}
+
+// Keeps just the combinations of levers that leave a cell alone. If any lever moved the cell, it
+// returns a direction that lowers it.
+fn pin(edit levers: List<Lever>, cell: Int) -> Direction? fails Overflow {
+  pivot(edit levers, try levers.find_where(lever => lever.direction[cell] != 0), cell)
+}
+
+// Whether adding levers to a direction can stop it from raising any cell but cell 0. This is the
+// dual simplex method. It always picks the lowest cell (Bland's rule), so it can't cycle.
+fn can_avoid_raising(take start: Direction, take all: List<Lever>) -> Bool fails Overflow {
+  var direction = start, levers = all
+  loop {
+    raised = 1 + (direction[1..].find_where(change => change > 0) else return true)
+    chosen = lever_to_lower(levers, raised) else return false
+    lowering = pivot(edit levers, chosen, raised)
+    cancel(edit direction, lowering, raised)
+    levers.push(Lever { direction: lowering, holds: raised })
+  }
+}
+
+fn lever_to_lower(levers: [Lever], cell: Int) -> Int? {
+  usable = List.filled_by(levers.size, at => at).filter(at => {
+    change = levers[at].direction[cell]
+    if levers[at].holds is none { change != 0 } else { change < 0 }
+  })
+
+  usable.min_by(at => levers[at].holds else 0)
+}
+
+// Removes the chosen lever, and uses it to stop the others from moving the cell. Returns its
+// direction, turned to lower the cell.
+fn pivot(edit levers: List<Lever>, chosen: Int, cell: Int) -> Direction fails Overflow {
+  direction = levers.remove(chosen).direction
+  lowering = if direction[cell] < 0 { direction } else { negated(direction) }
+  for edit lever in levers { cancel(edit lever.direction, lowering, cell) }
+  lowering
+}
+
+// Adds the multiple of `lowering` that brings a cell to zero, and keeps the numbers small.
+fn cancel(edit direction: Direction, lowering: Direction, cell: Int) fails Overflow {
+  scale = -lowering[cell]
+  multiple = direction[cell]
+  if multiple == 0 { return }
+
+  var divisor = 0
+  for at in 0..direction.size {
+    sum = i128(direction[at]) * scale + i128(lowering[at]) * multiple
+    if sum.abs() > Int.max_value() { fail Overflow {} }
+    direction[at] = Int(sum)
+    if divisor != 1 { divisor = divisor.gcd(direction[at]) }
+  }
+
+  if divisor > 1 {
+    for edit change in direction { change /= divisor }
+  }
+}
+
+fn negated(direction: Direction) -> Direction { direction.map(change => -change) }
