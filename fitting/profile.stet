@@ -1,0 +1,108 @@
+// Judges each possible unseen count by how well the model fits the table that it would complete.
+//
+// The deviance of that table is lowest at the maximum-likelihood estimate, and rises on each side.
+// The interval has the counts whose deviance is within a chi-square cutoff of the lowest (Regal and
+// Hook, "Goodness-of-fit based confidence intervals for estimates of the size of a closed
+// population", 1984).
+
+import ./groups { Group }
+import ./identify { Freedom }
+import ./loglinear { NotConverged, Table }
+import ./search { crossing }
+
+// `unseen` and `high` are none if the fit goes on improving as the unseen count grows.
+pub data Solution { unseen: F64?, low: F64, high: F64?, deviance: F64 }
+
+// `counts` has the number of keys in each pattern, and `groups` has those keys too.
+pub fn solve(groups: [Group], counts: [Int], freedom: Freedom, cutoff: F64) -> Solution
+    fails NotConverged {
+  claim if succeeds { result.low >= 0.0 and result.low.is_finite() }
+  claim if succeeds { (result.unseen is none) == freedom.can_grow }
+  claim if succeeds { (result.high is none) == freedom.can_grow }
+  claim if succeeds and result.unseen is some(unseen) and result.high is some(high) {
+    result.low <= unseen <= high and high.is_finite()
+  }
+
+  var profile = Profile(groups, counts)
+  if freedom.can_grow {
+    deviance = profile.deviance_at_infinity()
+    low = crossing(0.0, F64.infinity(), count => deviance + cutoff - profile.deviance(count))
+    return Solution { unseen: none, low, high: none, deviance }
+  }
+
+  unseen = if freedom.can_vanish {
+    0.0
+  } else {
+    crossing(0.0, F64.infinity(), count => profile.surplus(count))
+  }
+
+  deviance = profile.deviance(unseen)
+  high = crossing(unseen, F64.infinity(), count => profile.deviance(count) - deviance - cutoff)
+
+  // The estimate is in its own interval, even if the cutoff is smaller than the rounding error.
+  low = crossing(0.0, unseen, count => {
+    if count == unseen { cutoff } else { deviance + cutoff - profile.deviance(count) }
+  })
+
+  Solution { unseen, low, high, deviance }
+}
+
+// Returns the value that chi-square with one degree of freedom stays below with this probability.
+pub fn cutoff_for(confidence: F64) -> F64 {
+  root = crossing(0.0, F64.infinity(), x => (1.0 - confidence) - x.erfc()) catch _ {
+    panic("erfc falls smoothly to 0")
+  }
+
+  2.0 * root * root
+}
+
+// `exact_fit` is the sum of n ln n over the patterns' counts.
+type Profile { groups: [Group], tables: List<Table>, found: List<F64>, seen: F64, exact_fit: F64 }
+
+fn Profile.new(groups: [Group], counts: [Int]) -> Profile {
+  Profile {
+    groups,
+    tables: groups.map(group => Table(group)),
+    found: groups.map(group => F64(group.found())),
+    seen: F64(counts.sum()),
+    exact_fit: counts.sum(count => times_log(F64(count))),
+  }
+}
+
+// Fits the model as if this many were unseen, and returns the log likelihood.
+fn Profile.fit(edit self, unseen: F64) -> F64 fails NotConverged {
+  var log_likelihood = 0.0
+  for at in 0..@tables.size {
+    log_likelihood += @tables[at].fit(@seen - @found[at] + unseen)
+  }
+
+  log_likelihood
+}
+
+// How many more keys the fit expects to be seen than really were. It's zero at the estimate.
+fn Profile.surplus(edit self, unseen: F64) -> F64 fails NotConverged {
+  _ = @fit(unseen)
+  log_unseen_share = @tables.sum(table => table.log_shares[0])
+  -(@seen + unseen) * log_unseen_share.expm1() - @seen
+}
+
+fn Profile.deviance(edit self, unseen: F64) -> F64 fails NotConverged {
+  unseen_part = if unseen == 0.0 { 0.0 } else { -unseen * (@seen / unseen).log1p() }
+  2.0 * (@exact_fit - @seen * (@seen + unseen).ln() + unseen_part - @fit(unseen))
+}
+
+// The limit of the deviance for a model that can grow. No key is then in two groups, so each group
+// only has to fit the keys that it found.
+fn Profile.deviance_at_infinity(self) -> F64 fails NotConverged {
+  var log_likelihood = 0.0
+  for at, group in @groups {
+    var table = Table.without_missed(group)
+    log_likelihood += table.fit(0.0) + times_log(@found[at])
+  }
+
+  2.0 * (@exact_fit - log_likelihood)
+}
+
+fn times_log(x: F64) -> F64 {
+  if x == 0.0 { 0.0 } else { x * x.ln() }
+}
