@@ -2,4 +2,8 @@
 
 pub module
 
-part tally, models
+part tally, models, estimates, fits
+
+import ./fitting/groups as grouping
+import ./fitting/identify
+import ./fitting/profile

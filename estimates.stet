@@ -1,0 +1,42 @@
+// An estimate with its interval. The rules that every answer obeys are stated here.
+
+part of unseen
+
+// The fields are about the members that no list has. The `total` methods add those that were seen.
+//
+// `unseen` is none if no finite count fits best, and `unseen_high` is none if there's no finite
+// upper limit.
+pub type Estimate {
+  pub readonly seen: Size,
+  pub readonly unseen: F64?,
+  pub readonly unseen_low: F64,
+  pub readonly unseen_high: F64?,
+}
+  claim @unseen_low >= 0.0 and @unseen_low.is_finite()
+  claim if @unseen is some(unseen) { @unseen_low <= unseen and unseen.is_finite() }
+  claim if @unseen_high is some(high) {
+    @unseen is some(unseen) and unseen <= high and high.is_finite()
+  }
+
+// The estimated size of the whole population.
+pub fn Estimate.total(self) -> F64? {
+  claim (result is none) == (@unseen is none)
+  claim if result is some(total) { total >= F64(@seen) }
+
+  F64(@seen) + try @unseen
+}
+
+// The lower limit for the whole population.
+pub fn Estimate.total_low(self) -> F64 {
+  claim result >= F64(@seen)
+
+  F64(@seen) + @unseen_low
+}
+
+// The upper limit for the whole population, or none if there's no finite one.
+pub fn Estimate.total_high(self) -> F64? {
+  claim (result is none) == (@unseen_high is none)
+  claim if result is some(high) { high >= F64(@seen) }
+
+  F64(@seen) + try @unseen_high
+}

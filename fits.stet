@@ -1,0 +1,56 @@
+// Fits one model to a tally, or says why it has to be excluded.
+
+part of unseen
+
+// The share of repeated studies in which an interval should hold the true count.
+pub type Confidence = F64 where 0.0 < it < 1.0
+
+// `deviance` measures how far the model is from the counts of the patterns, and is 0 for a perfect
+// match. `aic` adds 2 for each parameter, so of two models, the one with less is better supported.
+pub data Fit { model: Model, estimate: Estimate, deviance: F64, aic: F64 }
+
+pub table Reason    | explanation: Str {
+  not_identified    | "the overlaps fit any unseen count equally well"
+  too_many_linked   | "its pairs link more than {grouping.max_group_size} lists together"
+  numerical_failure | "the arithmetic couldn't reach an answer"
+}
+
+pub data Exclusion { model: Model, reason: Reason }
+
+pub type Outcome = fitted(Fit) | excluded(Exclusion)
+
+// Fits one model. To see how much its assumptions matter, use `compare`.
+pub fn Tally.fit(self, model: Model, confidence: Confidence = 0.95) -> Outcome fails BadPair {
+  claim if succeeds and result is :excluded(exclusion) { exclusion.model == model }
+  claim if succeeds and result is :fitted(fit) {
+    fit.model == model
+      and fit.estimate.seen == @seen
+      and (@has_overlap() or fit.estimate.unseen_high is none)
+  }
+
+  links = model.links(@names)
+  solution = @solve(links, confidence) catch reason {
+    return :excluded(Exclusion { model, reason })
+  }
+
+  profile.Solution { unseen, low, high, deviance } = solution
+  :fitted(Fit {
+    model,
+    estimate: Estimate { seen: @seen, unseen, unseen_low: low, unseen_high: high },
+    deviance,
+    aic: deviance + 2.0 * F64(1 + @names.size + links.size),
+  })
+}
+
+fn Tally.solve(self, links: [(Int, Int)], confidence: Confidence) -> profile.Solution fails Reason {
+  groups = grouping.split(@names.size, links, @counts) else fail :too_many_linked
+  var freedom = identify.freedom(groups, @seen) catch _ { fail :numerical_failure }
+
+  // The search above finds this too. It's said again so that the rule's proof needn't follow it.
+  if not @has_overlap() { freedom.can_grow = true }
+  if freedom.can_grow and freedom.can_vanish { fail :not_identified }
+
+  profile.solve(groups, @counts.values(), freedom, profile.cutoff_for(confidence)) catch _ {
+    fail :numerical_failure
+  }
+}

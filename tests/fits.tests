@@ -1,0 +1,70 @@
+import unseen { Exclusion, Model, Source }
+import ./helpers { fit_of, is_about, model_of, tally_of }
+
+test "two lists of 60 and 40 that share 20 suggest 120 in all" {
+  estimate = fit_of(tally_of([0, 40, 20, 20]), Model {}).estimate
+  expect estimate.seen == 80
+    and is_about(estimate.unseen, 40.0)
+    and is_about(estimate.total(), 120.0)
+  expect estimate.total_low() == 80.0 + estimate.unseen_low
+  expect estimate.total_high() == estimate.unseen_high.map(high => 80.0 + high)
+}
+
+type Count = Int where 1 <= it <= 60
+
+// The formulas are from Bishop, Fienberg and Holland, "Discrete Multivariate Analysis", chapter 6.
+test "three lists give the known formulas" (counts: [Count; 7]) {
+  tally = tally_of([0][..] + counts[..])
+  [a, b, ab, c, ac, bc, abc] = counts.map(count => F64(count)) else panic("seven cells")
+  expect is_about(fit_of(tally, model_of("AB")).estimate.unseen, c * (a + b + ab) / (ac + bc + abc))
+  expect is_about(fit_of(tally, model_of("AB BC")).estimate.unseen, a * c / ac)
+
+  saturated = fit_of(tally, model_of("AB AC BC"))
+  expect is_about(saturated.estimate.unseen, abc * a * b * c / (ab * ac * bc))
+  expect is_about(saturated.deviance, 0.0) and is_about(saturated.aic, 14.0)
+}
+
+test "a model that the overlaps can't identify is excluded" {
+  (counts, pairs) = each(
+    (copy [0, 9, 9, 9][..], "AB"),
+    (copy [0, 9][..], ""),
+    (copy [0, 9, 0, 0][..], ""),
+    (copy [0, 0, 0, 0][..], ""),
+    (copy [0, 9, 9, 9, 0, 0, 9, 9][..], "AB BC"),
+  )
+
+  model = model_of(pairs)
+  expect tally_of(counts).fit(model) == :excluded(Exclusion { model, reason: :not_identified })
+}
+
+test "a list that has every key leaves none unseen, though there might be a few" {
+  estimate = fit_of(tally_of([0, 10, 0, 5]), Model {}).estimate
+  expect estimate.total() == 15.0 and estimate.total_low() == 15.0
+  expect estimate.total_high() is some(high) and 16.0 < high < 25.0
+}
+
+test "an overlap gives no upper limit if the model puts it all down to attraction" {
+  tally = tally_of([0, 9, 9, 5, 9, 0, 0, 0])
+  expect fit_of(tally, Model {}).estimate.total_high() is not none
+  expect fit_of(tally, model_of("AB")).estimate.total_high() is none
+}
+
+test "more confidence takes a wider interval" {
+  tally = tally_of([0, 40, 20, 20])
+  var low = F64.infinity(), high = 0.0
+  for confidence in [1e-300, 0.5, 0.95, 1.0 - F64.epsilon()] {
+    :fitted(fit) = tally.fit(Model {}, confidence) else panic("it's identified")
+    expect fit.estimate.unseen_low < low
+      and fit.estimate.unseen_high is some(limit)
+      and limit > high
+    low = fit.estimate.unseen_low
+    high = fit.estimate.unseen_high else panic("it was just tested")
+  }
+}
+
+test "a model that links too many lists is excluded, and one with a wrong name is refused" {
+  tally = unseen.count(List.filled_by(13, list => Source { name: "{list}", keys: [0, list] }))
+  model = Model { pairs: tally.pairs() }
+  expect tally.fit(model) == :excluded(Exclusion { model, reason: :too_many_linked })
+  expect tally.fit(model_of("1X")) fails :unknown_list("X")
+}
