@@ -5,8 +5,9 @@
 
 import graph { UnionFind }
 
-// Each list doubles a group's table, along with the time and memory that it takes to fit.
-pub const max_group_size = 12
+// Each list doubles a group's table. Identifying a model of ten takes up to a few tenths of a
+// second, and one of twelve can take minutes.
+pub const max_group_size = 10
 
 // A set of a group's lists, with one bit for each.
 pub type Mask = Int

@@ -23,12 +23,12 @@ data Lever { direction: Direction, holds: Int? = none }
 
 // Combines the answers for the groups. All of them have to allow growth, and a key that's in two
 // groups rules it out. One group that can empty its cell 0 is enough to leave nobody unseen.
-pub fn freedom(groups: [Group], seen: Int) -> Freedom fails Overflow {
+pub fn freedom(groups: [Group], seen: Int, greedy_steps: Int = 10_000) -> Freedom fails Overflow {
   var can_grow = groups.sum(group => group.found()) == seen, can_vanish = seen == 0
   for group in groups {
     saw_everything = group.found() == seen
     if not can_grow and not saw_everything { continue }
-    own = group_freedom(group)
+    own = group_freedom(group, greedy_steps)
     can_grow = can_grow and own.can_grow
     can_vanish = can_vanish or (saw_everything and own.can_vanish)
   }
@@ -36,7 +36,7 @@ pub fn freedom(groups: [Group], seen: Int) -> Freedom fails Overflow {
   Freedom { can_grow, can_vanish }
 }
 
-fn group_freedom(group: Group) -> Freedom fails Overflow {
+fn group_freedom(group: Group, greedy_steps: Int) -> Freedom fails Overflow {
   // The term with no lists is the intercept, which applies to every cell.
   var levers = (group.terms + [0]).map(term => Lever {
     direction: List.filled_by(group.counts.size, cell => Int(includes(cell, term))),
@@ -48,8 +48,8 @@ fn group_freedom(group: Group) -> Freedom fails Overflow {
 
   lowering = pin(edit levers, 0) else return Freedom { can_grow: false, can_vanish: false }
   Freedom {
-    can_grow: can_avoid_raising(negated(lowering), levers),
-    can_vanish: can_avoid_raising(lowering, levers),
+    can_grow: can_avoid_raising(negated(lowering), levers, greedy_steps),
+    can_vanish: can_avoid_raising(lowering, levers, greedy_steps),
   }
 }
 
@@ -60,25 +60,41 @@ fn pin(edit levers: List<Lever>, cell: Int) -> Direction? fails Overflow {
 }
 
 // Whether adding levers to a direction can stop it from raising any cell but cell 0. This is the
-// dual simplex method. It always picks the lowest cell (Bland's rule), so it can't cycle.
-fn can_avoid_raising(take start: Direction, take all: List<Lever>) -> Bool fails Overflow {
-  var direction = start, levers = all
+// dual simplex method. Its greedy choices are far quicker on large groups, but might go round in a
+// circle. So after `greedy_steps`, it always picks the lowest cell (Bland's rule), which can't.
+fn can_avoid_raising(take start: Direction, take all: List<Lever>, greedy_steps: Int) -> Bool
+    fails Overflow {
+  var direction = start, levers = all, steps = 0
   loop {
-    raised = 1 + (direction[1..].find_where(change => change > 0) else return true)
-    chosen = lever_to_lower(levers, raised) else return false
+    is_greedy = steps < greedy_steps
+    raised = cell_to_lower(direction, is_greedy) else return true
+    chosen = lever_to_lower(levers, raised, is_greedy) else return false
     lowering = pivot(edit levers, chosen, raised)
     cancel(edit direction, lowering, raised)
     levers.push(Lever { direction: lowering, holds: raised })
+    steps += 1
   }
 }
 
-fn lever_to_lower(levers: [Lever], cell: Int) -> Int? {
+fn cell_to_lower(direction: Direction, is_greedy: Bool) -> Int? {
+  raised =
+    List.filled_by(direction.size, cell => cell).filter(cell => cell > 0 and direction[cell] > 0)
+  if is_greedy { raised.max_by(cell => direction[cell]) } else { raised.first() }
+}
+
+fn lever_to_lower(levers: [Lever], cell: Int, is_greedy: Bool) -> Int? {
   usable = List.filled_by(levers.size, at => at).filter(at => {
     change = levers[at].direction[cell]
     if levers[at].holds is none { change != 0 } else { change < 0 }
   })
 
-  usable.min_by(at => levers[at].holds else 0)
+  if not is_greedy { return usable.min_by(at => levers[at].holds else 0) }
+
+  // This is the lever that disturbs the other cells least.
+  usable.max_by(at => {
+    direction = levers[at].direction
+    F64(direction[cell]).powi(2) / direction.sum(change => F64(change).powi(2))
+  })
 }
 
 // Removes the chosen lever, and uses it to stop the others from moving the cell. Returns its
@@ -96,17 +112,28 @@ fn cancel(edit direction: Direction, lowering: Direction, cell: Int) fails Overf
   multiple = direction[cell]
   if multiple == 0 { return }
 
-  var divisor = 0
-  for at in 0..direction.size {
-    sum = i128(direction[at]) * scale + i128(lowering[at]) * multiple
-    if sum.abs() > Int.max_value() { fail Overflow {} }
-    direction[at] = Int(sum)
-    if divisor != 1 { divisor = divisor.gcd(direction[at]) }
+  sums = List.filled_by(
+    direction.size,
+    at => i128(direction[at]) * scale + i128(lowering[at]) * multiple,
+  )
+  divisor = common_divisor(sums)
+  for at, sum in sums {
+    reduced = if divisor > 1 { sum / divisor } else { sum }
+    if reduced.abs() > Int.max_value() { fail Overflow {} }
+    direction[at] = Int(reduced)
+  }
+}
+
+fn common_divisor(numbers: [i128]) -> i128 {
+  var divisor: i128 = 0
+  for number in numbers {
+    var rest = number.abs()
+    while divisor != 0 { (rest, divisor) = (divisor, rest % divisor) }
+    divisor = rest
+    if divisor == 1 { break }
   }
 
-  if divisor > 1 {
-    for edit change in direction { change /= divisor }
-  }
+  divisor
 }
 
 fn negated(direction: Direction) -> Direction { direction.map(change => -change) }

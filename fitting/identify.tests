@@ -1,13 +1,22 @@
 import ./groups as grouping
 
 // `counts` is indexed by the mask of the lists that a key is on.
-fn freedom_of(list_count: Size, links: [(Int, Int)], counts: [Int]) -> Freedom {
+fn freedom_of(
+  list_count: Size,
+  links: [(Int, Int)],
+  counts: [Int],
+  greedy_steps: Int = 1000,
+) -> Freedom {
   var patterns = Map<List<Bool>, Int>()
   for cell in 1..counts.size {
     patterns[List.filled_by(list_count, list => includes(cell, 1 << list))] = counts[cell]
   }
 
-  freedom(grouping.split(list_count, links, patterns) else panic("a small model"), counts.sum())
+  freedom(
+    grouping.split(list_count, links, patterns) else panic("a small model"),
+    counts.sum(),
+    greedy_steps,
+  )
 }
 
 const limited = Freedom { can_grow: false, can_vanish: false }
@@ -60,7 +69,23 @@ test "every model and every set of empty cells for three lists agrees with tryin
   }
 }
 
-test "a number that outgrows an Int is reported" {
+test "greedy choices and Bland's rule agree" (occupied: List<u8>, chosen: u16) {
+  var links = List<(Int, Int)>(), counts = List.filled(32, 0)
+  for b in 0..5 {
+    for a in 0..b {
+      if includes(chosen, 1 << (b * (b - 1) / 2 + a)) { links.push((a, b)) }
+    }
+  }
+
+  for cell in occupied { counts[1 + cell % 31] = 1 }
+  expect freedom_of(5, links, counts, each(0, 2)) == freedom_of(5, links, counts)
+}
+
+test "a number that outgrows an Int is reduced if it can be, and is otherwise reported" {
   var direction: Direction = [1 << 40, 1 << 40]
-  expect cancel(edit direction, [-(1 << 40), 1], 0) fails Overflow {}
+  cancel(edit direction, [-(1 << 40), 1], 0)
+  expect direction == [0, 1]
+
+  direction = [1, 1 << 40, 0]
+  expect cancel(edit direction, [-(1 << 40), 0, 1], 0) fails Overflow {}
 }

@@ -12,9 +12,10 @@ const tolerance = 1e-14
 
 // The curvature of each parameter is raised by this fraction. That keeps the equations solvable
 // when parameters that run off to infinity cancel each other.
-const ridge = 1e-12
+const ridge = 1e-13
 
-const max_steps = 500
+// A fit usually takes under ten steps, but one whose limit has many empty cells can take hundreds.
+const max_steps = 5000
 
 pub data NotConverged {}
 

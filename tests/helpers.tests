@@ -1,6 +1,6 @@
 import unseen { Fit, Model, Source, Tally }
 
-pub const letters: List<Text> = ["A", "B", "C", "D", "E", "F"]
+pub const letters: List<Text> = ["A", "B", "C", "D", "E", "F", "G", "H", "I", "J"]
 
 // Makes lists named A, B and so on. `counts[mask]` keys are on the lists whose bits the mask has,
 // so three lists go in the order: none, A, B, AB, C, AC, BC, ABC.
