@@ -40,3 +40,25 @@ pub fn Estimate.total_high(self) -> F64? {
 
   F64(@seen) + try @unseen_high
 }
+
+// What can be said with no model: the population is at least what was seen.
+fn Estimate.unknown(seen: Size) -> Estimate {
+  Estimate { seen, unseen: none, unseen_low: 0.0, unseen_high: none }
+}
+
+// Keeps the estimate, and stretches its interval to take in another one.
+fn Estimate.widened(self, other: Estimate) -> Estimate {
+  unseen_high = if @unseen_high is some(a) and other.unseen_high is some(b) {
+    max(a, b)
+  } else {
+    none
+  }
+
+  Estimate { ..self, unseen_low: min(@unseen_low, other.unseen_low), unseen_high }
+}
+
+// Whether this interval has all of another in it.
+pub spec fn Estimate.covers(self, other: Estimate) -> Bool {
+  @unseen_low <= other.unseen_low
+    and if @unseen_high is some(high) { other.unseen_high is some(inner) and inner <= high }
+}

@@ -60,3 +60,18 @@ pub fn models_from(pairs: [Pair], most: Size? = none) -> List<Model> {
 
   models.sorted_by(model => model.pairs.size)
 }
+
+// Every choice of pairs makes 64 models for this many lists, and 1,024 for one more.
+const max_lists_for_every_model = 4
+
+// The models that `compare` tries unless it's given others. For up to four lists, that's every
+// choice of pairs. For more, it's independence, each single pair, and (up to ten lists) all the
+// pairs at once.
+pub fn Tally.rivals(self) -> List<Model> {
+  pairs = @pairs()
+  if @names.size <= max_lists_for_every_model { return models_from(pairs) }
+
+  var models = models_from(pairs, most: 1)
+  if @names.size <= grouping.max_group_size { models.push(Model { pairs }) }
+  models
+}

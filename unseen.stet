@@ -2,7 +2,7 @@
 
 pub module
 
-part tally, models, estimates, fits
+part tally, models, estimates, fits, reports
 
 import ./fitting/groups as grouping
 import ./fitting/identify

@@ -12,3 +12,18 @@ test "there's a model for each choice of pairs" {
   expect names(unseen.models_from(tally.pairs(), most: 0)) == ["independent"]
   expect names(unseen.models_from([])) == ["independent"]
 }
+
+fn rival_count(list_count: Size) -> Int {
+  unseen.count(List.filled_by(list_count, list => Source { name: "{list}", keys: [1] }))
+    .rivals().size
+}
+
+test rival_count {
+  0  => 1
+  2  => 2
+  3  => 8
+  4  => 64
+  5  => 12
+  10 => 47
+  11 => 56
+}

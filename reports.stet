@@ -1,0 +1,86 @@
+// Compares rival models, to show how much the answer depends on which one is believed.
+
+part of unseen
+
+// `fits` is in order of AIC, so the best supported model is first.
+pub type Report {
+  pub readonly seen: Size,
+  pub readonly confidence: Confidence,
+  pub readonly fits: List<Fit>,
+  pub readonly excluded: List<Exclusion>,
+}
+  claim every fit in @fits { fit.estimate.seen == @seen }
+
+// Fits each of the models, or each of `rivals()` if none are given.
+pub fn Tally.compare(self, models: [Model]? = none, confidence: Confidence = 0.95) -> Report
+    fails BadPair {
+  claim if succeeds { result.seen == @seen }
+  claim if succeeds and models is some(asked) {
+    result.fits.size + result.excluded.size == asked.size
+      and every model in asked { result.mentions(model) }
+  }
+
+  claim if succeeds and not @has_overlap() { result.has_no_upper_limit() }
+
+  var fits = List<Fit>(), excluded = List<Exclusion>()
+  for model in (models else @rivals()) {
+    match @fit(model, confidence) {
+      :fitted(fit) => fits.push(fit)
+      :excluded(exclusion) => excluded.push(exclusion)
+    }
+  }
+
+  fits.sort_by(fit => fit.aic)
+  Report { seen: @seen, confidence, fits, excluded }
+}
+
+// The answer of the best supported model. Its interval assumes that this model is right. If every
+// model was excluded, it has no estimate and no upper limit.
+pub fn Report.best(self) -> Estimate {
+  claim result.seen == @seen
+  claim if @has_no_upper_limit() { result.unseen_high is none }
+
+  @fits.first()?.estimate else Estimate.unknown(@seen)
+}
+
+// The same estimate, with an interval that takes in those of all the plausible models.
+pub fn Report.across_models(self) -> Estimate {
+  claim result.seen == @seen and identical(result.unseen, @best().unseen)
+  claim every fit in @fits {
+    if @is_plausible(fit) { result.covers(fit.estimate) }
+  }
+
+  claim if @has_no_upper_limit() { result.unseen_high is none }
+
+  var estimate = @best()
+  for fit in @fits {
+    if @is_plausible(fit) { estimate = estimate.widened(fit.estimate) }
+  }
+
+  estimate
+}
+
+// How likely one of this report's fits is beside the best one, going by AIC. The best has 1.
+pub fn Report.support(self, fit: Fit) -> F64 {
+  require not @fits.is_empty()
+
+  ((@fits[0].aic - fit.aic) / 2.0).exp()
+}
+
+// Odds of 8 to 1 are the usual mark of fairly strong evidence against a model.
+const least_plausible_support = 1.0 / 8.0
+
+// Whether one of this report's fits has at least an eighth of the best one's support.
+pub fn Report.is_plausible(self, fit: Fit) -> Bool {
+  require not @fits.is_empty()
+
+  @support(fit) >= least_plausible_support
+}
+
+pub spec fn Report.mentions(self, model: Model) -> Bool {
+  @fits.any(fit => fit.model == model) or @excluded.any(exclusion => exclusion.model == model)
+}
+
+pub spec fn Report.has_no_upper_limit(self) -> Bool {
+  every fit in @fits { fit.estimate.unseen_high is none }
+}
