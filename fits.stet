@@ -7,7 +7,18 @@ pub type Confidence = F64 where 0.0 < it < 1.0
 
 // `deviance` measures how far the model is from the counts of the patterns, and is 0 for a perfect
 // match. `aic` adds 2 for each parameter, so of two models, the one with less is better supported.
-pub data Fit { model: Model, estimate: Estimate, deviance: F64, aic: F64 }
+pub data Fit {
+  model: Model,
+  estimate: Estimate,
+  deviance: F64,
+  aic: F64,
+  dependences: List<Dependence>,
+}
+
+// One of a model's pairs. `ratio` is the keys that its lists share, divided by the number that
+// they'd share by chance in a population of the estimated size. So they attract each other if it's
+// above 1, and avoid each other if it's below. It's none with no estimate, or with an empty list.
+pub data Dependence { pair: Pair, ratio: F64? }
 
 pub table Reason    | explanation: Str {
   not_identified    | "the overlaps fit any unseen count equally well"
@@ -34,11 +45,16 @@ pub fn Tally.fit(self, model: Model, confidence: Confidence = 0.95) -> Outcome f
   }
 
   profile.Solution { unseen, low, high, deviance } = solution
+  estimate = Estimate { seen: @seen, unseen, unseen_low: low, unseen_high: high }
   :fitted(Fit {
     model,
-    estimate: Estimate { seen: @seen, unseen, unseen_low: low, unseen_high: high },
+    estimate,
     deviance,
     aic: deviance + 2.0 * F64(1 + @names.size + links.size),
+    dependences: links.map(((a, b)) => Dependence {
+      pair: (@names[a], @names[b]),
+      ratio: @overlap_ratio(a, b, estimate),
+    }),
   })
 }
 
@@ -53,4 +69,16 @@ fn Tally.solve(self, links: [(Int, Int)], confidence: Confidence) -> profile.Sol
   profile.solve(groups, @counts.values(), freedom, profile.cutoff_for(confidence)) catch _ {
     fail :numerical_failure
   }
+}
+
+fn Tally.overlap_ratio(self, a: Int, b: Int, estimate: Estimate) -> F64? {
+  var on_a = 0, on_b = 0, on_both = 0
+  for pattern, count in @counts {
+    if pattern[a] { on_a += count }
+    if pattern[b] { on_b += count }
+    if pattern[a] and pattern[b] { on_both += count }
+  }
+
+  if on_a == 0 or on_b == 0 { return none }
+  F64(on_both) * (try estimate.total()) / (F64(on_a) * F64(on_b))
 }

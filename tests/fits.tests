@@ -68,3 +68,19 @@ test "a model that links too many lists is excluded, and one with a wrong name i
   expect tally.fit(model) == :excluded(Exclusion { model, reason: :too_many_linked })
   expect tally.fit(model_of("1X")) fails :unknown_list("X")
 }
+
+test "a fit says whether each pair attracts or avoids" {
+  // In both, each list has half of 100 keys, so chance would have two of them share 25.
+  attracted = fit_of(tally_of([0, 5, 5, 20, 20, 5, 5, 20]), model_of("BA")).dependences
+  expect attracted.size == 1
+    and attracted[0].pair == ("A", "B")
+    and is_about(attracted[0].ratio, 1.6)
+
+  avoiding = fit_of(tally_of([0, 20, 20, 5, 5, 20, 20, 5]), model_of("AB AC")).dependences
+  expect is_about(avoiding[0].ratio, 0.4) and is_about(avoiding[1].ratio, 1.0)
+}
+
+test "a pair has no ratio without an estimate, or with an empty list" {
+  expect fit_of(tally_of([0, 9, 9, 5, 9, 0, 0, 0]), model_of("AB")).dependences[0].ratio is none
+  expect fit_of(tally_of([0, 9, 9, 5, 0, 0, 0, 0]), model_of("AC")).dependences[0].ratio is none
+}
