@@ -2,8 +2,9 @@
 
 pub module
 
-part tally, models, estimates, fits, reports
+part tally, models, estimates, fits, reports, wording
 
+import unicode
 import ./fitting/groups as grouping
 import ./fitting/identify
 import ./fitting/profile

@@ -1,0 +1,75 @@
+// Writes estimates and reports for people to read.
+
+part of unseen
+
+// Prints the unseen count, as in "40.0 (16.9 to 94.1)".
+pub Estimate is Shown {
+  fn text(self) -> Text { figure_text(@unseen, @unseen_low, @unseen_high) }
+}
+
+// Prints the best answer, a table of the rival models, and those that were excluded.
+pub Report is Shown {
+  fn text(self) -> Text {
+    var sections: List<Text> = [@summary()]
+    if not @fits.is_empty() { sections.push(@table_of_fits()) }
+    if not @excluded.is_empty() {
+      sections.push(
+        @excluded
+          .map(exclusion => {
+            "Excluded {exclusion.model.name()}: {exclusion.reason.explanation}"
+          })
+          .join("\n")
+      )
+    }
+
+    sections.join("\n\n")
+  }
+}
+
+fn Report.summary(self) -> Text {
+  best = @best()
+  var rows: List<List<Text>> = [
+    ["Seen", "{@seen}"],
+    ["Unseen", "{best}"],
+    ["Total", figure_text(best.total(), best.total_low(), best.total_high())],
+  ]
+
+  if @fits.first() is some(fit) {
+    rows.push(["Best model", fit.model.name()])
+    for dependence in fit.dependences {
+      ratio = dependence.ratio else continue
+      (first, second) = dependence.pair
+      rows.push(["", "{first} and {second} share {ratio.to_fixed(2)} times what chance would give"])
+    }
+
+    rows.push(["Unseen across models", "{@across_models()}"])
+  }
+
+  unicode.format_table(rows, []).trim_end()
+}
+
+fn Report.table_of_fits(self) -> Text {
+  percent = (100.0 * @confidence).round_to(10)
+  var rows: List<List<Text>> = [["Model", "Unseen ({percent}% interval)", "AIC", "Support"]]
+  for fit in @fits {
+    verdict = if @is_plausible(fit) { "plausible" } else { "" }
+    rows.push([
+      fit.model.name(),
+      "{fit.estimate}",
+      fit.aic.to_fixed(1),
+      @support(fit).to_fixed(2),
+      verdict,
+    ])
+  }
+
+  unicode.format_table(rows, [:left, :left, :right, :right]).trim_end()
+}
+
+fn figure_text(value: F64?, low: F64, high: F64?) -> Text {
+  middle = value.map(number => number.to_fixed(1)) else "no estimate"
+  if high is some(limit) {
+    "{middle} ({low.to_fixed(1)} to {limit.to_fixed(1)})"
+  } else {
+    "{middle} (at least {low.to_fixed(1)}, no upper limit)"
+  }
+}
