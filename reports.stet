@@ -14,8 +14,10 @@ pub type Report {
 // Fits each of the models, or each of `rivals()` if none are given.
 pub fn Tally.compare(self, models: [Model]? = none, confidence: Confidence = 0.95) -> Report
     fails BadPair {
+  spec asked = models else @rivals()
+
   claim if succeeds { result.seen == @seen }
-  claim if succeeds and models is some(asked) {
+  claim if succeeds {
     result.fits.size + result.excluded.size == asked.size
       and every model in asked { result.mentions(model) }
   }

@@ -38,6 +38,8 @@ pub fn count<K: Key + Copy>(sources: [Source<K>]) -> Tally fails RepeatedName {
     }
   }
 
+  claim if succeeds and are_disjoint(sources) { not result.has_overlap() }
+
   for i, source in sources {
     if sources[..i].any(earlier => earlier.name == source.name) {
       fail RepeatedName { name: source.name }
@@ -106,5 +108,14 @@ pub fn Tally.count_of(self, pattern: [Bool]) -> Int { @counts.get(pattern) else 
 
 // Whether some key is on two lists or more.
 pub fn Tally.has_overlap(self) -> Bool {
-  @counts.any((pattern, _) => pattern.count(is_listed => is_listed) > 1)
+  @counts.any((pattern, _) => pattern.find(true) != pattern.find_last_where(is_listed => is_listed))
+}
+
+// No key is on two of the lists.
+pub spec fn are_disjoint<K: Key>(sources: [Source<K>]) -> Bool {
+  every i in 0..sources.size {
+    every j in 0..i {
+      every key in sources[i].keys { not sources[j].keys.has(key) }
+    }
+  }
 }
