@@ -16,6 +16,7 @@ pub type Tally {
   pub readonly seen: Size,
 }
   claim @seen == @counts.values().sum()
+  claim every pattern, count in @counts { pattern.size == @names.size and count > 0 }
 
 // Models refer to lists by name, so two lists can't share one.
 pub data RepeatedName { name: Text }
@@ -47,9 +48,17 @@ pub fn count<K: Key + Copy>(sources: [Source<K>]) -> Tally fails RepeatedName {
   }
 
   patterns = patterns_by_key(sources)
+  prove if are_disjoint(sources) {
+    every _, pattern in patterns { not is_overlap(pattern) }
+  }
+
   var counts = Map<Pattern, Int>()
   for at in 0..patterns.size {
     invariant counts.values().sum() == at
+    invariant if are_disjoint(sources) {
+      every pattern, _ in counts { not is_overlap(pattern) }
+    }
+
     invariant every pattern: Pattern {
       (counts.get(pattern) else 0) == patterns.values()[..at].count_of(pattern)
     }
@@ -107,8 +116,10 @@ fn patterns_by_key<K: Key + Copy>(sources: [Source<K>]) -> Map<K, Pattern> {
 pub fn Tally.count_of(self, pattern: [Bool]) -> Int { @counts.get(pattern) else 0 }
 
 // Whether some key is on two lists or more.
-pub fn Tally.has_overlap(self) -> Bool {
-  @counts.any((pattern, _) => pattern.find(true) != pattern.find_last_where(is_listed => is_listed))
+pub fn Tally.has_overlap(self) -> Bool { @counts.any((pattern, _) => is_overlap(pattern)) }
+
+fn is_overlap(pattern: [Bool]) -> Bool {
+  pattern.find(true) != pattern.find_last_where(is_listed => is_listed)
 }
 
 // No key is on two of the lists.
