@@ -2,8 +2,8 @@
 
 ## Open questions about the spec
 - **Which model gives "the" estimate?** The spec doesn't say. It's the rival with the lowest AIC.
-- **Which rivals are tried when the user chooses none?** For up to four lists, every choice of pairs.
-  Five lists would already have 1,024 choices, so more lists get a shorter set.
+- **Which rivals are tried when the user chooses none?** For up to four lists, every choice of
+  pairs. Five lists would already have 1,024 choices, so more lists get a shorter set.
 - **Is a model "identified" when the overlaps only give it a lower limit?** We say yes. It stays
   among the rivals, with no estimate and no upper limit. A model is excluded when every unseen count
   fits it equally well.
@@ -18,3 +18,17 @@
 5. An estimate is the model's maximum-likelihood answer, and its interval holds the truth about as
    often as it says when the model is right.
 6. When rivals that fit about equally well disagree, I'm shown that.
+
+## Other rules
+- A pair that a model repeats, in either order, counts once. A model that's given twice is reported
+  twice.
+- A model's name lists its pairs as they were written.
+- An empty list is allowed. With fewer than two lists that have keys, every model is excluded, and
+  the report says only that the population is at least what was seen.
+- AIC is the deviance plus 2 for the intercept, each list and each pair, even a pair that shares no
+  key.
+- Models with the same AIC stay in the order given, though rounding can decide a tie. Both are
+  plausible either way.
+- Estimates and limits aren't rounded to whole numbers. The printed report shows one decimal place.
+- Where the likelihood is almost flat, so that an interval spans many powers of ten, only the first
+  two digits of the estimate may be right.
