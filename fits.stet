@@ -36,6 +36,7 @@ pub fn Tally.fit(self, model: Model, confidence: Confidence = 0.95) -> Outcome f
   claim if succeeds and result is :fitted(fit) {
     fit.model == model
       and fit.estimate.seen == @seen
+      and not fit.aic.is_nan()
       and (@has_overlap() or fit.estimate.unseen_high is none)
   }
 

@@ -10,6 +10,9 @@ pub type Report {
   pub readonly excluded: List<Exclusion>,
 }
   claim every fit in @fits { fit.estimate.seen == @seen }
+  claim every later in 0..@fits.size {
+    every earlier in 0..=later { @fits[earlier].aic <= @fits[later].aic }
+  }
 
 // Fits each of the models, or each of `rivals()` if none are given.
 pub fn Tally.compare(self, models: [Model]? = none, confidence: Confidence = 0.95) -> Report
@@ -22,10 +25,26 @@ pub fn Tally.compare(self, models: [Model]? = none, confidence: Confidence = 0.9
       and every model in asked { result.mentions(model) }
   }
 
+  // Models with the same AIC stay in the order given.
+  claim if succeeds {
+    every j in 0..result.fits.size {
+      every i in 0..j {
+        if result.fits[i].aic == result.fits[j].aic {
+          comes_before(asked, result.fits[i].model, result.fits[j].model)
+        }
+      }
+    }
+  }
+
   claim if succeeds and not @has_overlap() { result.has_no_upper_limit() }
 
   var fits = List<Fit>(), excluded = List<Exclusion>()
-  for model in (models else @rivals()) {
+  for at, model in (models else @rivals()) {
+    invariant every fit in fits { asked[..at].has(fit.model) }
+    invariant every j in 0..fits.size {
+      every i in 0..j { comes_before(asked, fits[i].model, fits[j].model) }
+    }
+
     match @fit(model, confidence) {
       :fitted(fit) => fits.push(fit)
       :excluded(exclusion) => excluded.push(exclusion)
@@ -40,6 +59,12 @@ pub fn Tally.compare(self, models: [Model]? = none, confidence: Confidence = 0.9
 // model was excluded, it has no estimate and no upper limit.
 pub fn Report.best(self) -> Estimate {
   claim result.seen == @seen
+  claim if @fits.is_empty() {
+    result.unseen is none and result.unseen_low == 0.0
+  } else {
+    identical(result, @fits[0].estimate) and every fit in @fits { @fits[0].aic <= fit.aic }
+  }
+
   claim if @has_no_upper_limit() { result.unseen_high is none }
 
   @fits.first()?.estimate else Estimate.unknown(@seen)
@@ -85,4 +110,8 @@ pub spec fn Report.mentions(self, model: Model) -> Bool {
 
 pub spec fn Report.has_no_upper_limit(self) -> Bool {
   every fit in @fits { fit.estimate.unseen_high is none }
+}
+
+pub spec fn comes_before(models: [Model], first: Model, second: Model) -> Bool {
+  any at in 0..models.size { models[at] == second and models[..at].has(first) }
 }

@@ -17,6 +17,7 @@ pub data Solution { unseen: F64?, low: F64, high: F64?, deviance: F64 }
 pub fn solve(groups: [Group], counts: [Int], freedom: Freedom, cutoff: F64) -> Solution
     fails NotConverged {
   claim if succeeds { result.low >= 0.0 and result.low.is_finite() }
+  claim if succeeds { result.deviance.is_finite() }
   claim if succeeds { (result.unseen is none) == freedom.can_grow }
   claim if succeeds { (result.high is none) == freedom.can_grow }
   claim if succeeds and result.unseen is some(unseen) and result.high is some(high) {
@@ -25,7 +26,7 @@ pub fn solve(groups: [Group], counts: [Int], freedom: Freedom, cutoff: F64) -> S
 
   var profile = Profile(groups, counts)
   if freedom.can_grow {
-    deviance = profile.deviance_at_infinity()
+    deviance = finite(profile.deviance_at_infinity())
     low = crossing(0.0, F64.infinity(), count => deviance + cutoff - profile.deviance(count))
     return Solution { unseen: none, low, high: none, deviance }
   }
@@ -36,7 +37,7 @@ pub fn solve(groups: [Group], counts: [Int], freedom: Freedom, cutoff: F64) -> S
     crossing(0.0, F64.infinity(), count => profile.surplus(count))
   }
 
-  deviance = profile.deviance(unseen)
+  deviance = finite(profile.deviance(unseen))
   high = crossing(unseen, F64.infinity(), count => profile.deviance(count) - deviance - cutoff)
 
   // The estimate is in its own interval, even if the cutoff is smaller than the rounding error.
@@ -45,6 +46,12 @@ pub fn solve(groups: [Group], counts: [Int], freedom: Freedom, cutoff: F64) -> S
   })
 
   Solution { unseen, low, high, deviance }
+}
+
+// Models are ranked by their deviance, so one that isn't a number mustn't get out.
+fn finite(deviance: F64) -> F64 fails NotConverged {
+  if not deviance.is_finite() { fail NotConverged {} }
+  deviance
 }
 
 // Returns the value that chi-square with one degree of freedom stays below with this probability.

@@ -48,3 +48,8 @@ test "two lists with no overlap still give a lower limit" {
   expect solution.unseen is none and solution.high is none and solution.deviance.is_near(0.0, 1e-9)
   expect g_statistic(solution.low, 20.0, 30.0, 0.0).is_near(3.84, 1e-6)
 }
+
+test "a deviance that isn't finite counts as a failure to converge" {
+  expect finite(each(F64.nan(), F64.infinity(), -F64.infinity())) fails NotConverged {}
+  expect finite(-1e-13) == -1e-13
+}

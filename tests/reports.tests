@@ -83,3 +83,18 @@ test "the order of the lists doesn't change any model's answer" (lists: [List<Co
     expect is_about(other.estimate.unseen_high else 0.0, fit.estimate.unseen_high else 0.0)
   }
 }
+
+test "models with the same AIC stay in the order given" {
+  // These are one model under three names, so not even rounding tells them apart.
+  tied = each(["AB", "BA", "AB AB"], ["AB AB", "AB", "BA"]).map(model_of)
+  report = tally_of([0, 50, 50, 200, 200, 50, 50, 200])
+    .compare([Model {}, tied[0], model_of("AB AC"), tied[1], tied[2]])
+  expect report.fits.map(fit => fit.model) == tied + [model_of("AB AC"), Model {}]
+  expect report.fits[0].aic == report.fits[2].aic
+}
+
+test "a model that's given twice is reported twice" {
+  report = tally_of([0, 40, 20, 20]).compare([Model {}, model_of("AB"), Model {}, model_of("AB")])
+  expect report.fits.map(fit => fit.model.name()) == ["independent", "independent"]
+  expect report.excluded.map(exclusion => exclusion.model.name()) == ["A*B", "A*B"]
+}
