@@ -77,6 +77,17 @@ pub fn Report.across_models(self) -> Estimate {
     if @is_plausible(fit) { result.covers(fit.estimate) }
   }
 
+  claim result.covers(@best())
+
+  // It's no wider than it has to be: each limit is the best model's, or a plausible one's.
+  claim result.unseen_low == @best().unseen_low or any fit in @fits {
+    @is_plausible(fit) and result.unseen_low == fit.estimate.unseen_low
+  }
+
+  claim result.unseen_high == @best().unseen_high or any fit in @fits {
+    @is_plausible(fit) and result.unseen_high == fit.estimate.unseen_high
+  }
+
   claim if @has_no_upper_limit() { result.unseen_high is none }
 
   var estimate = @best()
@@ -100,6 +111,8 @@ const least_plausible_support = 1.0 / 8.0
 // Whether one of this report's fits has at least an eighth of the best one's support.
 pub fn Report.is_plausible(self, fit: Fit) -> Bool {
   require not @fits.is_empty()
+
+  claim result == (((@fits[0].aic - fit.aic) / 2.0).exp() >= 0.125)
 
   @support(fit) >= least_plausible_support
 }

@@ -1,4 +1,4 @@
-import unseen { Model, Source }
+import unseen { Fit, Model, Source }
 import ./helpers { is_about, model_of, tally_of }
 
 // The hepatitis A outbreak in Chao and others, "The applications of capture-recapture models to
@@ -97,4 +97,23 @@ test "a model that's given twice is reported twice" {
   report = tally_of([0, 40, 20, 20]).compare([Model {}, model_of("AB"), Model {}, model_of("AB")])
   expect report.fits.map(fit => fit.model.name()) == ["independent", "independent"]
   expect report.excluded.map(exclusion => exclusion.model.name()) == ["A*B", "A*B"]
+}
+
+// An eighth of the support is an AIC that's higher by 2 ln 8, or 4.158883.
+test "a model is plausible down to an eighth of the best one's support" {
+  report = tally_of([0, 40, 20, 20]).compare()
+  best = report.fits[0]
+  expect report.is_plausible(Fit { ..best, aic: best.aic + each(0.0, 2.0, 4.15888) })
+  expect not report.is_plausible(Fit { ..best, aic: best.aic + each(4.15889, 5.9, 1e6) })
+}
+
+test "the interval across models is just wide enough for the close rivals" (counts: [Count; 7]) {
+  report = tally_of([0][..] + counts[..]).compare()
+  lowest_aic = report.fits.map(fit => fit.aic).min() else return
+  close = report.fits.filter(fit => fit.aic - lowest_aic <= 4.158883).map(fit => fit.estimate)
+  across = report.across_models()
+  expect across.unseen == close[0].unseen and report.best() == close[0]
+  expect across.unseen_low == close.map(estimate => estimate.unseen_low).min()
+  expect (across.unseen_high else F64.infinity())
+    == close.map(estimate => estimate.unseen_high else F64.infinity()).max()
 }
