@@ -32,12 +32,18 @@ pub type Outcome = fitted(Fit) | excluded(Exclusion)
 
 // Fits one model. To see how much its assumptions matter, use `compare`.
 pub fn Tally.fit(self, model: Model, confidence: Confidence = 0.95) -> Outcome fails BadPair {
+  claim fails == not model.is_valid_for(@names)
   claim if succeeds and result is :excluded(exclusion) { exclusion.model == model }
   claim if succeeds and result is :fitted(fit) {
     fit.model == model
       and fit.estimate.seen == @seen
       and not fit.aic.is_nan()
       and (@has_overlap() or fit.estimate.unseen_high is none)
+  }
+
+  // AIC charges for the intercept, each list and each distinct pair.
+  claim if succeeds and result is :fitted(fit) {
+    fit.aic == fit.deviance + 2.0 * F64(1 + @names.size + model.links(@names).size)
   }
 
   links = model.links(@names)

@@ -28,6 +28,19 @@ BadPair is Shown {
 
 // Returns each of the model's pairs once, as the positions of its lists, with the earlier first.
 fn Model.links(self, names: [Text]) -> List<(Int, Int)> fails BadPair {
+  claim fails == not @is_valid_for(names)
+  claim if succeeds {
+    every at, (a, b) in result {
+      0 <= a < b < names.size and @has_pair(names[a], names[b]) and not result[..at].has((a, b))
+    }
+  }
+
+  claim if succeeds {
+    every pair in @pairs {
+      any (a, b) in result { pair == (names[a], names[b]) or pair == (names[b], names[a]) }
+    }
+  }
+
   var links = Set<(Int, Int)>()
   for (first, second) in @pairs {
     a = names.find(first) else fail :unknown_list(first)
@@ -37,6 +50,15 @@ fn Model.links(self, names: [Text]) -> List<(Int, Int)> fails BadPair {
   }
 
   links.into_list()
+}
+
+// Each of the model's pairs names two different lists.
+pub spec fn Model.is_valid_for(self, names: [Text]) -> Bool {
+  every (first, second) in @pairs { names.has(first) and names.has(second) and first != second }
+}
+
+pub spec fn Model.has_pair(self, first: Text, second: Text) -> Bool {
+  @pairs.has((first, second)) or @pairs.has((second, first))
 }
 
 // Returns every pair of the lists.

@@ -19,6 +19,7 @@ pub fn Tally.compare(self, models: [Model]? = none, confidence: Confidence = 0.9
     fails BadPair {
   spec asked = models else @rivals()
 
+  claim fails == any model in asked { not model.is_valid_for(@names) }
   claim if succeeds { result.seen == @seen }
   claim if succeeds {
     result.fits.size + result.excluded.size == asked.size

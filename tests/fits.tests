@@ -1,4 +1,4 @@
-import unseen { Exclusion, Model, Source }
+import unseen { Exclusion, Fit, Model, Source }
 import ./helpers { fit_of, is_about, model_of, tally_of }
 
 test "two lists of 60 and 40 that share 20 suggest 120 in all" {
@@ -83,4 +83,19 @@ test "a fit says whether each pair attracts or avoids" {
 test "a pair has no ratio without an estimate, or with an empty list" {
   expect fit_of(tally_of([0, 9, 9, 5, 9, 0, 0, 0]), model_of("AB")).dependences[0].ratio is none
   expect fit_of(tally_of([0, 9, 9, 5, 0, 0, 0, 0]), model_of("AC")).dependences[0].ratio is none
+}
+
+test "a pair that's repeated, in either order, changes nothing but the model's name" {
+  tally = tally_of([0, 69, 55, 21, 63, 17, 18, 28])
+  once = fit_of(tally, model_of("AB BC"))
+  model = model_of(each("AB BC AB", "AB BA BC", "BA CB BC AB"))
+  expect fit_of(tally, model) == Fit { ..once, model }
+
+  // The parameters are the intercept, three lists and two pairs.
+  expect once.aic == once.deviance + 12.0
+}
+
+test "AIC charges for an empty list, and for a pair that shares no key" {
+  fit = fit_of(tally_of([0, 9, 9, 5, 0, 0, 0, 0]), model_of("AC"))
+  expect fit.aic == fit.deviance + 10.0
 }

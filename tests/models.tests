@@ -27,3 +27,7 @@ test rival_count {
   10 => 47
   11 => 56
 }
+
+test "a model's name has its pairs as they were written" {
+  expect Model { pairs: [("C", "A"), ("A", "B"), ("A", "C")] }.name() == "C*A + A*B + A*C"
+}
