@@ -83,6 +83,7 @@ test "a fit says whether each pair attracts or avoids" {
 test "a pair has no ratio without an estimate, or with an empty list" {
   expect fit_of(tally_of([0, 9, 9, 5, 9, 0, 0, 0]), model_of("AB")).dependences[0].ratio is none
   expect fit_of(tally_of([0, 9, 9, 5, 0, 0, 0, 0]), model_of("AC")).dependences[0].ratio is none
+  expect fit_of(tally_of([0, 0, 9, 0, 9, 0, 5, 0]), model_of("AC")).dependences[0].ratio is none
 }
 
 test "a pair that's repeated, in either order, changes nothing but the model's name" {
@@ -98,4 +99,21 @@ test "a pair that's repeated, in either order, changes nothing but the model's n
 test "AIC charges for an empty list, and for a pair that shares no key" {
   fit = fit_of(tally_of([0, 9, 9, 5, 0, 0, 0, 0]), model_of("AC"))
   expect fit.aic == fit.deviance + 10.0
+}
+
+test "each pair's ratio comes from its own two lists" (counts: [Count; 15]) {
+  cells = [0][..] + counts[..]
+  fit = fit_of(tally_of(cells), model_of("CB AD DC BD"))
+  total = fit.estimate.total() else panic("no cell is empty")
+  expect fit.dependences.map(dependence => dependence.pair)
+    == [("B", "C"), ("A", "D"), ("C", "D"), ("B", "D")]
+  for at, (a, b) in [(2, 4), (1, 8), (4, 8), (2, 8)] {
+    by_chance = keys_on(cells, a) * keys_on(cells, b) / total
+    expect is_about(fit.dependences[at].ratio, keys_on(cells, a | b) / by_chance)
+  }
+}
+
+// The number of keys that are on all the lists whose bits the mask has.
+fn keys_on(cells: [Int], mask: Int) -> F64 {
+  F64(List.filled_by(cells.size, cell => if (cell & mask) == mask { cells[cell] } else { 0 }).sum())
 }
