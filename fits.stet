@@ -67,6 +67,16 @@ pub fn Tally.fit(self, model: Model, confidence: Confidence = 0.95) -> Outcome f
 
 fn Tally.solve(self, links: [(Int, Int)], confidence: Confidence) -> profile.Solution fails Reason {
   groups = grouping.split(@names.size, links, @counts) else fail :too_many_linked
+  @solve_groups(groups, confidence)
+}
+
+fn Tally.solve_groups(self, groups: [grouping.Group], confidence: Confidence) -> profile.Solution
+    fails Reason {
+  // A model is only called unidentified, or given a number, if the search has finished and says so.
+  claim fails :not_identified == (last identify.freedom returned found and @is_flat(found))
+  claim if succeeds { last identify.freedom returned found and not @is_flat(found) }
+  claim if fails { fails :not_identified or fails :numerical_failure }
+
   var freedom = identify.freedom(groups, @seen) catch _ { fail :numerical_failure }
 
   // The search above finds this too. It's said again so that the rule's proof needn't follow it.
@@ -76,6 +86,11 @@ fn Tally.solve(self, links: [(Int, Int)], confidence: Confidence) -> profile.Sol
   profile.solve(groups, @counts.values(), freedom, profile.cutoff_for(confidence)) catch _ {
     fail :numerical_failure
   }
+}
+
+// Every unseen count fits equally well.
+spec fn Tally.is_flat(self, freedom: identify.Freedom) -> Bool {
+  freedom.can_vanish and (freedom.can_grow or not @has_overlap())
 }
 
 fn Tally.overlap_ratio(self, a: Int, b: Int, estimate: Estimate) -> F64? {
