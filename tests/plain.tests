@@ -3,41 +3,61 @@
 import random
 import unseen { Model }
 import ./helpers { letters, tally_of }
+import ./studies { Study, sparse_study }
 
-data PlainFit { deviance: F64, unseen: F64 }
+// Where the best fit is only a limit, the plain version's error falls as 1 / sweeps. So what's left
+// of it is about the `drift`, which is how far the deviance fell in the second half of the sweeps.
+data PlainFit { deviance: F64, unseen: F64, drift: F64 }
 
-// Fits the table that has `unseen` keys in cell 0, by scaling it to each margin in turn.
-fn plain_fit(counts: [Int], margins: [Int], unseen_count: F64) -> PlainFit {
+const sweeps = 1000
+
+// Fits the table that has `unseen_count` keys in cell 0, by scaling it to each margin in turn. With
+// none, it fits just the other cells, which gives the lowest deviance of any unseen count.
+fn plain_fit(counts: [Int], margins: [Int], unseen_count: F64?) -> PlainFit {
   var table = counts.map(count => F64(count)), expected = counts.map(_ => 1.0)
-  table[0] = unseen_count
-  for _ in 0..sweeps {
+  table[0] = unseen_count else 0.0
+  if unseen_count is none { expected[0] = 0.0 }
+
+  scale_to_margins(edit expected, table, margins, sweeps / 2)
+  halfway = deviance_of(table, expected)
+  scale_to_margins(edit expected, table, margins, sweeps / 2)
+  deviance = deviance_of(table, expected)
+  PlainFit { deviance, unseen: expected[0], drift: halfway - deviance }
+}
+
+fn scale_to_margins(edit expected: [F64], table: [F64], margins: [Int], most_sweeps: Int) {
+  for _ in 0..most_sweeps {
+    var is_settled = true
     for margin in margins {
-      var wanted = [0.0; 16], have = [0.0; 16]
-      for cell in 0..16 {
+      var wanted = List.filled(margin + 1, 0.0), have = List.filled(margin + 1, 0.0)
+      for cell in 0..table.size {
         wanted[cell & margin] += table[cell]
         have[cell & margin] += expected[cell]
       }
 
-      for cell in 0..16 {
+      for cell in 0..table.size {
         if expected[cell] > 0.0 {
-          expected[cell] *= wanted[cell & margin] / have[cell & margin]
+          factor = wanted[cell & margin] / have[cell & margin]
+          expected[cell] *= factor
+          if (factor - 1.0).abs() > 1e-11 { is_settled = false }
         }
       }
     }
-  }
 
+    if is_settled { return }
+  }
+}
+
+fn deviance_of(table: [F64], expected: [F64]) -> F64 {
   var deviance = 0.0
   for cell, count in table {
     if count > 0.0 { deviance += 2.0 * count * (count / expected[cell]).ln() }
   }
 
-  PlainFit { deviance, unseen: expected[0] }
+  deviance
 }
 
-// Where the best fit is only a limit, the plain version's error falls as 1 / sweeps.
-const sweeps = 1000
 const tolerance = 0.02
-
 const cutoff = 3.841459
 const pairs: List<(Int, Int)> = [(0, 1), (0, 2), (0, 3), (1, 2), (1, 3), (2, 3)]
 
@@ -67,6 +87,36 @@ test "any model of four lists agrees with the plain version, however sparse the 
       } else {
         expect plain_fit(counts, margins, 1e9).deviance.is_near(fit.deviance, tolerance)
         expect plain_fit(counts, margins, 0.0).deviance > fit.deviance + tolerance
+      }
+    }
+  }
+}
+
+// The plain version is never below the true deviance, and is only above it if it's still drifting.
+fn PlainFit.allows(self, deviance: F64) -> Bool {
+  @deviance - 2.0 * @drift - 1e-5 <= deviance <= @deviance + 1e-5
+}
+
+test "any model of five to ten lists agrees with the plain version" {
+  list_count = each(5..=10)
+  var rng = random.stream(list_count, each(0..20))
+  Study { counts, model, terms } = sparse_study(edit rng, list_count)
+  lowest = plain_fit(counts, terms, none)
+  match tally_of(counts).fit(model) {
+    :excluded(exclusion) => {
+      expect exclusion.reason == :not_identified
+      flat = plain_fit(counts, terms, each(1.0, 40.0))
+      expect flat.allows(lowest.deviance) or lowest.allows(flat.deviance)
+    }
+    :fitted(fit) => {
+      expect lowest.allows(fit.deviance) and fit.aic == fit.deviance + 2.0 * F64(1 + terms.size)
+      at_low = plain_fit(counts, terms, fit.estimate.unseen_low)
+      expect at_low.allows(fit.deviance + cutoff)
+        or (fit.estimate.unseen_low == 0.0 and at_low.deviance < fit.deviance + cutoff)
+      if fit.estimate.unseen is some(count) and fit.estimate.unseen_high is some(high) {
+        plain = plain_fit(counts, terms, count)
+        expect plain.allows(fit.deviance) and plain.unseen.is_near(count, 1e-6 + plain.drift)
+        expect plain_fit(counts, terms, high).allows(fit.deviance + cutoff)
       }
     }
   }
