@@ -1,5 +1,5 @@
-import unseen { Reason }
-import ./helpers { tally_of }
+import unseen { Model, Reason, Source }
+import ./helpers { letters, model_of, tally_of }
 
 test "a report says when there's no upper limit, and names what it excluded" {
   expect "{tally_of([0, 5, 4, 0]).compare(confidence: 0.9)}" == """
@@ -27,3 +27,45 @@ test "a report with no model left has no table" {
 }
 
 expect Reason.too_many_linked.explanation == "its pairs link more than 10 lists together"
+
+test "each excluded model is named on a line of its own, with its own reason" {
+  names = letters + ["K"]
+  tally = unseen.count(names.map(name => Source { name, keys: if name == "A" { [1] } else { [] } }))
+  chain = model_of("AB BC CD DE EF FG GH HI IJ JK")
+  expect "{tally.compare([model_of("BA"), chain, Model {}])}".lines().last_items(3) == [
+    "Excluded B*A: the overlaps fit any unseen count equally well",
+    "Excluded {chain.name()}: its pairs link more than 10 lists together",
+    "Excluded independent: the overlaps fit any unseen count equally well",
+  ]
+}
+
+expect Reason.numerical_failure.explanation == "the arithmetic couldn't reach an answer"
+
+test "the table has a row for every fit, and marks just the plausible ones" {
+  report = tally_of([0, 9, 8, 5, 7, 3, 4, 2, 9, 1, 6, 2, 3, 4, 1, 2]).compare()
+  text = "{report}"
+  expect report.fits.size == 64
+  expect report.fits.any(fit => 0.1 < report.support(fit) < 0.125)
+  for at, row in text.lines().last_items(64) {
+    fit = report.fits[at]
+    expect row.starts_with("{fit.model.name()}  ") and row.contains("{fit.estimate}")
+    expect row.ends_with("plausible") == report.is_plausible(fit)
+  }
+}
+
+test "the summary has each of the best model's pairs that has a ratio" {
+  // D is empty. Of 100 keys, chance would have A share 25 with B, and 25 with C.
+  tally = tally_of([0, 20, 20, 5, 5, 20, 20, 5, 0, 0, 0, 0, 0, 0, 0, 0])
+  text = "{tally.compare([model_of("AD AB AC")])}"
+  expect text.lines().filter(line => line.contains("share")).map(line => line.trim()) == [
+    "A and B share 0.40 times what chance would give",
+    "A and C share 1.00 times what chance would give",
+  ]
+}
+
+test "the confidence is printed as it was given" {
+  (confidence, percent) = each((0.999, "99.9"), (0.57, "57"))
+  expect "{tally_of([0, 40, 20, 20]).compare(confidence: confidence)}".contains(
+    "({percent}% interval)"
+  )
+}
