@@ -1,4 +1,4 @@
-import unseen { Exclusion, Fit, Model, Source }
+import unseen { Confidence, Exclusion, Fit, Model, Source }
 import ./helpers { fit_of, is_about, model_of, tally_of }
 
 test "two lists of 60 and 40 that share 20 suggest 120 in all" {
@@ -22,6 +22,11 @@ test "three lists give the known formulas" (counts: [Count; 7]) {
   saturated = fit_of(tally, model_of("AB AC BC"))
   expect is_about(saturated.estimate.unseen, abc * a * b * c / (ab * ac * bc))
   expect is_about(saturated.deviance, 0.0) and is_about(saturated.aic, 14.0)
+}
+
+test "an estimate keeps its digits when it's vastly more than was seen" {
+  fit = fit_of(tally_of([0, 2000, 2000, 1, 2000, 1, 1, 2000]), model_of("AB AC BC"))
+  expect is_about(fit.estimate.unseen, 2000.0.powi(4)) and is_about(fit.deviance, 0.0)
 }
 
 test "a model that the overlaps can't identify is excluded" {
@@ -62,6 +67,28 @@ test "more confidence takes a wider interval" {
   }
 }
 
+test "an interval holds its estimate, however little confidence is asked for" (counts: [Count; 7]) {
+  :fitted(fit) = tally_of([0][..] + counts[..]).fit(model_of("AB"), 1e-300) else {
+    panic("no cell is empty")
+  }
+
+  count = fit.estimate.unseen else panic("no cell is empty")
+  expect fit.estimate.unseen_low.is_near(count, 1e-5 * count)
+    and fit.estimate.unseen_high is some(high)
+    and high.is_near(count, 1e-5 * count)
+}
+
+test "a confidence is more than 0 and less than 1" {
+  expect Confidence.of(each(0.0, 1.0, -0.5, 95.0, F64.nan())) is none
+  expect Confidence.of(0.95) == 0.95
+}
+
+test "the limit of ten linked lists is for each group, and not for the whole model" {
+  tally = unseen.count(List.filled_by(20, list => Source { name: "{list}", keys: [0, list + 1] }))
+  pairs = tally.pairs().filter(((a, b)) => a.size == b.size)
+  expect pairs.size == 90 and tally.fit(Model { pairs }) is :fitted(_)
+}
+
 test "a model that links too many lists is excluded, and one with a wrong name is refused" {
   tally = unseen.count(List.filled_by(13, list => Source { name: "{list}", keys: [0, list] }))
   model = Model { pairs: tally.pairs() }
@@ -78,6 +105,10 @@ test "a fit says whether each pair attracts or avoids" {
 
   avoiding = fit_of(tally_of([0, 20, 20, 5, 5, 20, 20, 5]), model_of("AB AC")).dependences
   expect is_about(avoiding[0].ratio, 0.4) and is_about(avoiding[1].ratio, 1.0)
+}
+
+test "a pair that shares no key has a ratio of 0" {
+  expect fit_of(tally_of([0, 9, 9, 0, 9, 5, 5, 0]), model_of("AB")).dependences[0].ratio == 0.0
 }
 
 test "a pair has no ratio without an estimate, or with an empty list" {
