@@ -41,6 +41,16 @@ pub fn Tally.fit(self, model: Model, confidence: Confidence = 0.95) -> Outcome f
       and (@has_overlap() or fit.estimate.unseen_high is none)
   }
 
+  // A model is only called unidentified, or given a number, if the search has finished and says so.
+  claim if succeeds {
+    (result is :excluded(exclusion) and exclusion.reason == :not_identified)
+      == (last identify.freedom returned found and @is_flat(found))
+  }
+
+  claim if succeeds and result is :fitted(_) {
+    last identify.freedom returned found and not @is_flat(found)
+  }
+
   // AIC charges for the intercept, each list and each distinct pair.
   claim if succeeds and result is :fitted(fit) {
     fit.aic == fit.deviance + 2.0 * F64(1 + @names.size + model.links(@names).size)
@@ -72,7 +82,6 @@ fn Tally.solve(self, links: [(Int, Int)], confidence: Confidence) -> profile.Sol
 
 fn Tally.solve_groups(self, groups: [grouping.Group], confidence: Confidence) -> profile.Solution
     fails Reason {
-  // A model is only called unidentified, or given a number, if the search has finished and says so.
   claim fails :not_identified == (last identify.freedom returned found and @is_flat(found))
   claim if succeeds { last identify.freedom returned found and not @is_flat(found) }
   claim if fails { fails :not_identified or fails :numerical_failure }

@@ -11,3 +11,12 @@ pub fn answers_for(sources: [Source<Int>]) -> (Estimate, Estimate) {
   report = unseen.count(sources).compare()
   (report.best(), report.across_models())
 }
+
+// An estimate of the total lies within its own limits, whatever rounding does to the sums.
+pub proof fn total_is_within_limits(estimate: Estimate) {
+  claim if estimate.total() is some(total) { estimate.total_low() <= total }
+  claim if estimate.total_high() is some(high) { estimate.total() is some(total) and total <= high }
+}
+
+// The claims on `count` are proved for each type of key that it's called with here.
+pub fn count_texts(sources: [Source<Text>]) -> unseen.Tally { unseen.count(sources) }

@@ -116,7 +116,15 @@ fn patterns_by_key<K: Key + Copy>(sources: [Source<K>]) -> Map<K, Pattern> {
 pub fn Tally.count_of(self, pattern: [Bool]) -> Int { @counts.get(pattern) else 0 }
 
 // Whether some key is on two lists or more.
-pub fn Tally.has_overlap(self) -> Bool { @counts.any((pattern, _) => is_overlap(pattern)) }
+pub fn Tally.has_overlap(self) -> Bool {
+  claim result == any pattern, _ in @counts {
+    any i in 0..pattern.size {
+      any j in 0..i { pattern[i] and pattern[j] }
+    }
+  }
+
+  @counts.any((pattern, _) => is_overlap(pattern))
+}
 
 fn is_overlap(pattern: [Bool]) -> Bool {
   pattern.find(true) != pattern.find_last_where(is_listed => is_listed)
