@@ -20,10 +20,23 @@ pub fn Tally.compare(self, models: [Model]? = none, confidence: Confidence = 0.9
   spec asked = models else @rivals()
 
   claim fails == any model in asked { not model.is_valid_for(@names) }
-  claim if succeeds { result.seen == @seen }
+  claim if succeeds { result.seen == @seen and result.confidence == confidence }
   claim if succeeds {
     result.fits.size + result.excluded.size == asked.size
       and every model in asked { result.mentions(model) }
+  }
+
+  // Each entry is just what `fit` said.
+  claim if succeeds {
+    every fit in result.fits {
+      any Tally.fit returned outcome { identical(outcome, :fitted(fit)) }
+    }
+  }
+
+  claim if succeeds {
+    every exclusion in result.excluded {
+      any Tally.fit returned outcome { identical(outcome, :excluded(exclusion)) }
+    }
   }
 
   // Models with the same AIC stay in the order given.
