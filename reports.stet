@@ -66,6 +66,9 @@ pub fn Tally.compare(self, models: [Model]? = none, confidence: Confidence = 0.9
   }
 
   fits.sort_by(fit => fit.aic)
+
+  // The sort would put a NaN last, where it wouldn't be in order.
+  prove every fit in fits { not fit.aic.is_nan() }
   Report { seen: @seen, confidence, fits, excluded }
 }
 
