@@ -68,7 +68,8 @@ test "more confidence takes a wider interval" {
 }
 
 test "an interval holds its estimate, however little confidence is asked for" (counts: [Count; 7]) {
-  :fitted(fit) = tally_of([0][..] + counts[..]).fit(model_of("AB"), 1e-300) else {
+  model = model_of(each("AB", "AB BC", "AB AC"))
+  :fitted(fit) = tally_of([0][..] + counts[..]).fit(model, 1e-300) else {
     panic("no cell is empty")
   }
 
