@@ -27,8 +27,10 @@
   the report says only that the population is at least what was seen.
 - AIC is the deviance plus 2 for the intercept, each list and each pair, even a pair that shares no
   key.
-- Models with the same AIC stay in the order given, though rounding can decide a tie. Both are
-  plausible either way.
+- Models with the same AIC stay in the order given, though rounding can decide a tie. They have the
+  same support either way.
+- Excluded models stay in the order given.
+- A fit's dependences give each pair once, with its lists in the order that they were counted.
 - Estimates and limits aren't rounded to whole numbers. The printed report shows one decimal place.
 - Where the likelihood is almost flat, so that an interval spans many powers of ten, only the first
   two digits of the estimate may be right.

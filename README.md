@@ -57,23 +57,38 @@ limit are `none`.
   1.2 GB, and the 4,951 rivals for 100 lists took 4 s.
 
 ## What's proved, and what's tested
-Proved, for the calls that return (the proofs are checked for keys that are Int):
-- Each distinct key is counted once, in the pattern of exactly the lists that have it.
-- No estimate or limit of the total is below the number seen, and an unseen count is within its
-  limits.
+Proved, for the calls that return:
+- Each distinct key is counted once, in the pattern of exactly the lists that have it. This is
+  checked for keys that are Int or Text.
+- No estimate or limit of the total is below the number seen, and an estimate is within its limits.
 - If no key is on two lists, no model gives a finite upper limit, and nor does the report.
-- Each model that's compared is in the report, among the fits or the exclusions.
-- The interval across models takes in that of every model that's marked plausible.
+- `fit` and `compare` fail just when a pair doesn't name two different lists.
+- Each model that's compared is in the report, among the fits or the exclusions. Which models
+  `rivals()` chooses is only tested.
+- A model only gets a number if the search for identification finished and didn't rule it out. It's
+  only excluded as `not_identified` if that search finished and did, so never for an overflow. That
+  the search gives the right answer is only tested.
+- AIC is the deviance plus 2 for the intercept, each list and each distinct pair. The deviance is
+  only tested.
+- The fits are in order of AIC, those that tie are in the order given, and `best()` is the estimate
+  of the first, which has the lowest.
+- A model is plausible just when its support, e^(-d/2) for an AIC that's d above the lowest, is at
+  least an eighth.
+- The interval across models takes in those of the best model and every plausible one, and is no
+  wider: each of its limits is one of theirs.
 
-Only tested:
-- Which models get an answer, and which are excluded. Identification is decided in exact integers,
-  and checked for every three-list model with every set of empty patterns, and against a plain
-  version on sparse tables of four lists.
-- The numbers. They're checked against textbook formulas, a published study and that plain version.
-- That 95% intervals hold the truth about 95% of the time, in simulated studies under the right
-  model.
-- The ranking of the models, which ones are plausible, and the printed report.
+No proof says that a number is right, or that any model gets one. These are only tested:
+- Which models are excluded, and which get no upper limit. That's checked for every three-list model
+  with every set of empty patterns, and against an exact plain version on sparse tables of two to
+  ten lists.
+- The estimates, limits and deviances. They're checked against textbook formulas, a published study,
+  and a plain version on sparse tables of four to ten lists. For more than ten lists, the only check
+  of a number is that one simulated study of 40 lists has the truth in its interval.
+- That 95% intervals hold the truth about 95% of the time, in simulated studies of three lists under
+  the right model.
+- The default rivals, each pair's ratio, the limit of ten linked lists, and the printed report.
 
 Checked at run time: indexes, integer overflow, and that a confidence is between 0 and 1, which all
-panic (`Confidence.of(x)` tests one from outside). A fit that doesn't converge is excluded as a
-`numerical_failure`.
+panic (`Confidence.of(x)` tests one from outside). A model is excluded as a `numerical_failure` if
+the search for identification overflows, its fit doesn't converge, or its deviance isn't finite.
+We know of no lists that cause one, and no test makes a fit run out of steps.
