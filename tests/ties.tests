@@ -1,0 +1,30 @@
+// Models that fit equally well can give very different estimates, and the arithmetic leaves their
+// AICs a few digits apart. That difference mustn't choose between them.
+
+import random
+import unseen { Source }
+import ./helpers { is_about, model_of, tally_of }
+
+test "of two models that both match the counts exactly, the one given first is the best" {
+  report = tally_of([0, 21, 12, 7, 0, 0, 9, 0]).compare([model_of("AB AC"), model_of("AC BC")])
+  expect report.fits.all(fit => is_about(fit.deviance, 0.0))
+  expect report.fits.map(fit => fit.model.name()) == ["A*B + A*C", "A*C + B*C"]
+}
+
+fn keys_in(from: Int, to: Int) -> List<Int> { List.filled_by(to - from, at => from + at) }
+
+test "shuffling the keys on each list doesn't change the best estimate" {
+  var sources = [
+    Source { name: "A", keys: keys_in(0, 11) + keys_in(18, 21) },
+    Source { name: "B", keys: keys_in(11, 21) + keys_in(30, 47) },
+    Source { name: "C", keys: keys_in(21, 47) },
+  ]
+
+  var rng = random.new(1), answers = Set<Text>()
+  for _ in 0..50 {
+    for edit source in sources { rng.shuffle(edit source.keys) }
+    answers.add("{unseen.count(sources).compare().best()}")
+  }
+
+  expect answers.keys() == ["3.7 (0.2 to 12.3)"]
+}
