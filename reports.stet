@@ -50,6 +50,17 @@ pub fn Tally.compare(self, models: [Model]? = none, confidence: Confidence = 0.9
     }
   }
 
+  // Rounding doesn't choose the best: a model that ties for it only follows those given before it.
+  claim if succeeds {
+    every j in 0..result.fits.size {
+      if result.fits.all(other => result.fits[j].aic - tie_margin(@seen) <= other.aic) {
+        every i in 0..j {
+          comes_before(asked, result.fits[i].model, result.fits[j].model)
+        }
+      }
+    }
+  }
+
   claim if succeeds and not @has_overlap() { result.has_no_upper_limit() }
 
   var fits = List<Fit>(), excluded = List<Exclusion>()
@@ -71,6 +82,9 @@ pub fn Tally.compare(self, models: [Model]? = none, confidence: Confidence = 0.9
   prove every fit in fits { not fit.aic.is_nan() }
   Report { seen: @seen, confidence, fits, excluded }
 }
+
+// AICs this close are a tie. Their error grows with the keys, and can pass 1e-12 for each.
+fn tie_margin(seen: Size) -> F64 { 1e-10 * F64(seen) }
 
 // The answer of the best supported model. Its interval assumes that this model is right. If every
 // model was excluded, it has no estimate and no upper limit.

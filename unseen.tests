@@ -28,3 +28,41 @@ test "an overflow in the search is a numerical failure, and doesn't blame the ov
   expect identify.freedom(groups, tally.seen) fails identify.Overflow {}
   expect tally.solve_groups(groups, 0.95) fails :numerical_failure
 }
+
+// `cells` is indexed by the mask of the lists that a key is on, and counts in units of `scale`.
+fn scaled_tally(cells: [Int], scale: Int) -> Tally {
+  names = List.filled_by(cells.size.trailing_zeros(), list => "{list}")
+  var counts = Map<Pattern, Int>()
+  for cell, count in cells {
+    pattern = List.filled_by(names.size, list => grouping.includes(cell, 1 << list))
+    if count > 0 { counts[pattern] = count * scale }
+  }
+
+  Tally { names, counts, seen: cells.sum() * scale }
+}
+
+// Scaling a table scales its deviances, so it keeps its ties. They're read from the small table,
+// where they're easy to tell from real differences.
+test "at any size, fits that tie are in the order given, and the rest are in order of AIC" {
+  var rng = random.new(each(0..60))
+  density = rng.float()
+  cells = List.filled_by(1 << rng.between(3, 4), cell => {
+    if cell > 0 and rng.chance(density) { rng.between(1, 9) } else { 0 }
+  })
+
+  small = scaled_tally(cells, 1)
+  var models = small.rivals()
+  rng.shuffle(edit models)
+  small_aics = Map.of(small.compare().fits, fit => (fit.model, fit.aic))
+  fits = scaled_tally(cells, each(1, 1000, 1_000_000)).compare(models).fits
+  for at, later in fits {
+    for earlier in fits[..at] {
+      if small_aics[earlier.model].is_near(small_aics[later.model], 1e-8) {
+        expect models.find_where(model => model == earlier.model or model == later.model)
+          == models.find(earlier.model)
+      } else {
+        expect earlier.aic < later.aic
+      }
+    }
+  }
+}
