@@ -27,8 +27,8 @@
   the report says only that the population is at least what was seen.
 - AIC is the deviance plus 2 for the intercept, each list and each pair, even a pair that shares no
   key.
-- Models with the same AIC stay in the order given, though rounding can decide a tie. They have the
-  same support either way.
+- AICs tie if they're within 1e-10 for each key seen, which is more than their rounding error. Models
+  that tie stay in the order given.
 - Excluded models stay in the order given.
 - A fit's dependences give each pair once, with its lists in the order that they were counted.
 - Estimates and limits aren't rounded to whole numbers. The printed report shows one decimal place.

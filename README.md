@@ -33,7 +33,7 @@ demo/main.stet is a longer example, and demo/main.tests has what it prints.
 |-|-|
 | `unseen.count(sources)` | A `Tally` of how many distinct keys have each pattern of appearance. A key is any type that a Map takes. It fails if two lists share a name. |
 | `tally.compare(models, confidence)` | A `Report`. The defaults are `tally.rivals()` and 0.95. It fails if a pair doesn't name two different lists. |
-| `report.best()` | The `Estimate` of the model with the lowest AIC. |
+| `report.best()` | The `Estimate` of the model with the lowest AIC. A tie goes to the one given first. |
 | `report.across_models()` | The same estimate, with an interval that takes in every plausible model's: those with at least an eighth of the best one's `support`. |
 | `report.fits` | Each model's estimate, deviance, AIC, and how much its pairs attract or avoid, best first. |
 | `report.excluded` | Each model that has no answer, and why. |
@@ -70,8 +70,9 @@ Proved, for the calls that return:
   the search gives the right answer is only tested.
 - AIC is the deviance plus 2 for the intercept, each list and each distinct pair. The deviance is
   only tested.
-- The fits are in order of AIC, those that tie are in the order given, and `best()` is the estimate
-  of the first, which has the lowest.
+- The fits are in order of AIC, to within a margin for rounding error. `best()` is the estimate of
+  the first model given among those that tie for the lowest. That the margin is the right size, and
+  that near ties further down keep their order, is only tested.
 - A model is plausible just when its support, e^(-d/2) for an AIC that's d above the lowest, is at
   least an eighth.
 - The interval across models takes in those of the best model and every plausible one, and is no

@@ -2,7 +2,8 @@
 
 part of unseen
 
-// `fits` is in order of AIC, so the best supported model is first.
+// `fits` is in order of AIC, so the best supported model is first. Those that tie, to within
+// rounding error, are in the order given.
 pub type Report {
   pub readonly seen: Size,
   pub readonly confidence: Confidence,
@@ -11,7 +12,7 @@ pub type Report {
 }
   claim every fit in @fits { fit.estimate.seen == @seen }
   claim every later in 0..@fits.size {
-    every earlier in 0..=later { @fits[earlier].aic <= @fits[later].aic }
+    every earlier in 0..=later { @fits[earlier].aic - tie_margin(@seen) <= @fits[later].aic }
   }
 
 // Fits each of the models, or each of `rivals()` if none are given.
@@ -76,15 +77,8 @@ pub fn Tally.compare(self, models: [Model]? = none, confidence: Confidence = 0.9
     }
   }
 
-  fits.sort_by(fit => fit.aic)
-
-  // The sort would put a NaN last, where it wouldn't be in order.
-  prove every fit in fits { not fit.aic.is_nan() }
-  Report { seen: @seen, confidence, fits, excluded }
+  Report { seen: @seen, confidence, fits: ranked(fits, tie_margin(@seen)), excluded }
 }
-
-// AICs this close are a tie. Their error grows with the keys, and can pass 1e-12 for each.
-fn tie_margin(seen: Size) -> F64 { 1e-10 * F64(seen) }
 
 // The answer of the best supported model. Its interval assumes that this model is right. If every
 // model was excluded, it has no estimate and no upper limit.
@@ -93,7 +87,8 @@ pub fn Report.best(self) -> Estimate {
   claim if @fits.is_empty() {
     result.unseen is none and result.unseen_low == 0.0
   } else {
-    identical(result, @fits[0].estimate) and every fit in @fits { @fits[0].aic <= fit.aic }
+    identical(result, @fits[0].estimate)
+      and every fit in @fits { @fits[0].aic - tie_margin(@seen) <= fit.aic }
   }
 
   claim if @has_no_upper_limit() { result.unseen_high is none }
