@@ -28,37 +28,25 @@ fn ranked(fits: [Fit], margin: F64) -> List<Fit> {
   claim every j in 0..result.size {
     every i in 0..j {
       if result[i].aic == result[j].aic or fits.all(other => result[j].aic - margin <= other.aic) {
-        any b in 0..fits.size {
-          any a in 0..b {
-            identical(fits[a], result[i]) and identical(fits[b], result[j])
-          }
-        }
+        appears_before(fits, result[i], result[j])
       }
     }
   }
 
   aics = fits.map(fit => fit.aic).sorted()
   prove every aic in aics { not aic.is_nan() }
-  prove aics.is_sorted()
-  prove every fit in fits { aics.has(fit.aic) }
-  prove every aic in aics {
-    any fit in fits { fit.aic == aic }
-  }
 
   var keyed = List<(F64, Fit)>()
   for at, fit in fits {
     invariant keyed.size == at and every i in 0..at { identical(keyed[i].1, fits[i]) }
-    invariant every (key, done) in keyed { is_lowest_tie(key, aics, done.aic, margin) }
 
     keyed.push((lowest_tie(aics, fit.aic, margin), fit))
   }
 
   keyed.sort_by(entry => entry.0)
-  prove every (key, fit) in keyed { is_lowest_tie(key, aics, fit.aic, margin) }
-  prove every j in 0..keyed.size {
-    every i in 0..=j { keyed[i].0 <= keyed[j].0 }
-  }
 
+  // A fit has the key of any with the same AIC. If it ties for the lowest, so do those before it.
+  prove every (key, fit) in keyed { is_lowest_tie(key, aics, fit.aic, margin) }
   prove every j in 0..keyed.size {
     every i in 0..j {
       if keyed[i].1.aic == keyed[j].1.aic { keyed[j].1.aic - margin <= keyed[i].1.aic - margin }
@@ -67,24 +55,9 @@ fn ranked(fits: [Fit], margin: F64) -> List<Fit> {
 
   prove every j in 0..keyed.size {
     every i in 0..j {
-      if keyed[i].1.aic == keyed[j].1.aic { keyed[i].0 == keyed[j].0 }
-    }
-  }
-
-  prove every j in 0..keyed.size {
-    every i in 0..j {
-      if fits.all(other => keyed[j].1.aic - margin <= other.aic) { keyed[i].0 == keyed[j].0 }
-    }
-  }
-
-  prove every j in 0..keyed.size {
-    every i in 0..j {
-      if keyed[i].0 == keyed[j].0 {
-        any b in 0..fits.size {
-          any a in 0..b {
-            identical(fits[a], keyed[i].1) and identical(fits[b], keyed[j].1)
-          }
-        }
+      if keyed[i].1.aic == keyed[j].1.aic
+          or fits.all(other => keyed[j].1.aic - margin <= other.aic) {
+        keyed[i].0 == keyed[j].0
       }
     }
   }
