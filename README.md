@@ -83,8 +83,8 @@ No proof says that a number is right, or that any model gets one. These are only
   with every set of empty patterns, and against an exact plain version on sparse tables of two to
   ten lists.
 - The estimates, limits and deviances. They're checked against textbook formulas, a published study,
-  and a plain version on sparse tables of four to ten lists. For more than ten lists, the only check
-  of a number is that one simulated study of 40 lists has the truth in its interval.
+  and a plain version on sparse tables of four to ten lists. From 11 to 60 lists, they're checked
+  against a formula, but only for models in which no list is in two pairs.
 - That 95% intervals hold the truth about 95% of the time, in simulated studies of three lists under
   the right model.
 - The default rivals, each pair's ratio, the limit of ten linked lists, and the printed report.
