@@ -58,3 +58,18 @@ test "up to sixty lists agree with the formula for pairs that don't touch" {
   expect is_about(at_low - at_count, 3.841458820694)
     or (fit.estimate.unseen_low == 0.0 and at_low - at_count < 3.841458820694)
 }
+
+// The next two are well within a test's limit if the work is in proportion, and far over it if not.
+
+test "listing models takes work in proportion to their number" {
+  (pair_count, most, model_count) = each((200_000, 1, 200_001), (600, 2, 180_301), (16, 16, 65_536))
+  pairs = List.filled_by(pair_count, at => ("a{at}", "b{at}"))
+  expect unseen.models_from(pairs, most).size == model_count
+}
+
+test "a model doesn't go through every pattern again for each list that it leaves alone" {
+  var rng = random.new(1)
+  tally = unseen.count(catches(edit rng, 50_000, List.filled(1000, 250)))
+  models = unseen.models_from(tally.pairs().first_items(200), most: 1)
+  expect tally.compare(models).fits.size == 201
+}
