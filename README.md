@@ -31,7 +31,7 @@ demo/main.stet is a longer example, and demo/main.tests has what it prints.
 
 | Call | What it gives |
 |-|-|
-| `unseen.count(sources)` | A `Tally` of how many distinct keys have each pattern of appearance. A key is any type that a Map takes. It fails if two lists share a name. |
+| `unseen.count(sources)` | A `Tally` of how many distinct keys have each pattern of appearance, and the `sizes` of the lists. A key is any type that a Map takes. It fails if two lists share a name. |
 | `tally.compare(models, confidence)` | A `Report`. The defaults are `tally.rivals()` and 0.95. It fails if a pair doesn't name two different lists. |
 | `report.best()` | The `Estimate` of the model with the lowest AIC. A tie goes to the one given first. |
 | `report.across_models()` | The same estimate, with an interval that takes in every plausible model's: those with at least an eighth of the best one's `support`. |
@@ -53,8 +53,9 @@ limit are `none`.
   beyond pairs. Members that no list could find are invisible to all of them. Two lists can't show
   their own dependence, so their interval rests on independence alone.
 - One model's pairs may link at most ten lists together, and a larger one is excluded by name.
-  There's no limit on the number of lists. In our runs, 15 million keys on four lists took 3 s and
-  1.2 GB, and the 4,951 rivals for 100 lists took 4 s.
+  There's no limit on the number of lists, but n of them have about n²/2 rivals. In our runs, 15
+  million keys on four lists took 3 s and 1.2 GB. The rivals for 365 short lists took 5 s, and for
+  1,000 they took 95 s, so pass `compare` your own models there.
 
 ## What's proved, and what's tested
 Proved, for the calls that return:
@@ -87,7 +88,7 @@ No proof says that a number is right, or that any model gets one. These are only
   against a formula, but only for models in which no list is in two pairs.
 - That 95% intervals hold the truth about 95% of the time, in simulated studies of three lists under
   the right model.
-- The default rivals, each pair's ratio, the limit of ten linked lists, and the printed report.
+- The lists' sizes, the default rivals, each pair's ratio, the limit of ten linked lists, and the printed report.
 
 Checked at run time: indexes, integer overflow, and that a confidence is between 0 and 1, which all
 panic (`Confidence.of(x)` tests one from outside). A model is excluded as a `numerical_failure` if

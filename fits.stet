@@ -76,7 +76,7 @@ pub fn Tally.fit(self, model: Model, confidence: Confidence = 0.95) -> Outcome f
 }
 
 fn Tally.solve(self, links: [(Int, Int)], confidence: Confidence) -> profile.Solution fails Reason {
-  groups = grouping.split(@names.size, links, @counts) else fail :too_many_linked
+  groups = grouping.split(@sizes, links, @counts) else fail :too_many_linked
   @solve_groups(groups, confidence)
 }
 

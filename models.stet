@@ -74,13 +74,17 @@ pub fn Tally.pairs(self) -> List<Pair> {
 // Returns a model for each choice of at most `most` of these pairs, with the smaller ones first.
 // Without `most`, n pairs give 2^n models.
 pub fn models_from(pairs: [Pair], most: Size? = none) -> List<Model> {
-  var models: List<Model> = [Model {}]
+  // These are the models so far that have room for another pair, and those that don't.
+  var open = List<Model>(), full = List<Model>()
+  if most == 0 { full.push(Model {}) } else { open.push(Model {}) }
   for pair in pairs {
-    extendable = models.filter(model => model.pairs.size < (most else pairs.size))
-    models.append(extendable.map(model => Model { pairs: model.pairs + [pair] }))
+    for at in 0..open.size {
+      model = Model { pairs: open[at].pairs + [pair] }
+      if model.pairs.size == most { full.push(model) } else { open.push(model) }
+    }
   }
 
-  models.sorted_by(model => model.pairs.size)
+  open.sorted_by(model => model.pairs.size) + full
 }
 
 // Every choice of pairs makes 64 models for this many lists, and 1,024 for one more.

@@ -9,9 +9,11 @@ pub data Source<K: Key> { name: Text, keys: List<K> }
 // Says for each list, in the order that they were given, whether a key is on it.
 pub type Pattern = List<Bool>
 
-// `counts` has each pattern that some key has, and `seen` is the number of distinct keys.
+// `counts` has each pattern that some key has, and `seen` is the number of distinct keys. `sizes`
+// has the number on each list.
 pub type Tally {
   pub readonly names: List<Text>,
+  pub readonly sizes: List<Int>,
   pub readonly counts: Map<Pattern, Int>,
   pub readonly seen: Size,
 }
@@ -66,7 +68,12 @@ pub fn count<K: Key + Copy>(sources: [Source<K>]) -> Tally fails RepeatedName {
     counts.increment(patterns.value_at(at))
   }
 
-  Tally { names: sources.map(source => source.name), counts, seen: patterns.size }
+  Tally {
+    names: sources.map(source => source.name),
+    sizes: grouping.list_sizes(sources.size, counts),
+    counts,
+    seen: patterns.size,
+  }
 }
 
 fn patterns_by_key<K: Key + Copy>(sources: [Source<K>]) -> Map<K, Pattern> {

@@ -38,7 +38,7 @@ fn scaled_tally(cells: [Int], scale: Int) -> Tally {
     if count > 0 { counts[pattern] = count * scale }
   }
 
-  Tally { names, counts, seen: cells.sum() * scale }
+  Tally { names, sizes: grouping.list_sizes(names.size, counts), counts, seen: cells.sum() * scale }
 }
 
 // Scaling a table scales its deviances, so it keeps its ties. They're read from the small table,

@@ -22,16 +22,33 @@ pub fn includes(cell: Mask, term: Mask) -> Bool { (cell & term) == term }
 // The number of keys that are on any of the group's lists.
 pub fn Group.found(self) -> Int { @counts[1..].sum() }
 
-// Returns none if a group would have more than max_group_size lists.
-pub fn split(list_count: Size, links: [(Int, Int)], counts: Map<List<Bool>, Int>) -> List<Group>? {
+// Returns the number of keys on each list.
+pub fn list_sizes(list_count: Size, counts: Map<List<Bool>, Int>) -> List<Int> {
+  var sizes = List.filled(list_count, 0)
+  for pattern, count in counts {
+    for list, is_listed in pattern {
+      if is_listed { sizes[list] += count }
+    }
+  }
+
+  sizes
+}
+
+// Returns none if a group would have more than max_group_size lists. `sizes` are the `list_sizes`,
+// which save going through the patterns for each list that's in no pair.
+pub fn split(sizes: [Int], links: [(Int, Int)], counts: Map<List<Bool>, Int>) -> List<Group>? {
   var linked = UnionFind.new()
   for (first, second) in links { _ = linked.union(first, second) }
-  labels = linked.labels(list_count)
+  labels = linked.labels(sizes.size)
 
+  seen = counts.values().sum()
   var groups = List<Group>()
-  for _, members in List.filled_by(list_count, list => list).group_by(list => labels[list]) {
+  for _, members in List.filled_by(sizes.size, list => list).group_by(list => labels[list]) {
     if members.size > max_group_size { return none }
-    groups.push(Group { counts: table_of(members, counts), terms: terms_of(members, links) })
+    groups.push(match members {
+      [list] => Group { counts: [seen - sizes[list], sizes[list]], terms: [1] }
+      else => Group { counts: table_of(members, counts), terms: terms_of(members, links) }
+    })
   }
 
   groups

@@ -6,7 +6,7 @@ test "linked lists share a table, and the others get their own" {
     ([false, false, true, true], 4000),
   ])
 
-  expect split(4, [(0, 2), (2, 3)], counts) == some([
+  expect split(list_sizes(4, counts), [(0, 2), (2, 3)], counts) == some([
     Group { counts: [300, 1, 0, 20, 0, 0, 4000, 0], terms: [1, 2, 4, 0b011, 0b110] },
     Group { counts: [4001, 320], terms: [1] },
   ])
@@ -14,6 +14,6 @@ test "linked lists share a table, and the others get their own" {
 
 test "the limit is on the size of a group, and not on the number of lists" {
   chain = List.filled_by(max_group_size, list => (list, list + 1))
-  expect split(100, chain[1..], Map())?.size == 100 - max_group_size + 1
-  expect split(100, chain, Map()) is none
+  expect split(List.filled(100, 0), chain[1..], Map())?.size == 100 - max_group_size + 1
+  expect split(List.filled(100, 0), chain, Map()) is none
 }

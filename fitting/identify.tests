@@ -13,7 +13,8 @@ fn freedom_of(
   }
 
   freedom(
-    grouping.split(list_count, links, patterns) else panic("a small model"),
+    grouping.split(grouping.list_sizes(list_count, patterns), links, patterns)
+      else panic("a small model"),
     counts.sum(),
     greedy_steps,
   )

@@ -64,13 +64,22 @@ pub fn cutoff_for(confidence: F64) -> F64 {
 }
 
 // `exact_fit` is the sum of n ln n over the patterns' counts.
-type Profile { groups: [Group], tables: List<Table>, found: List<F64>, seen: F64, exact_fit: F64 }
+type Profile { parts: List<Part>, seen: F64, exact_fit: F64 }
+
+// Equal groups share one fit. Among many short lists, most are as long as some other.
+type Part { group: Group, copies: F64, found: F64, table: Table }
 
 fn Profile.new(groups: [Group], counts: [Int]) -> Profile {
+  var copies = Map<Group, Int>()
+  for group in groups { copies.increment(group) }
+
   Profile {
-    groups,
-    tables: groups.map(group => Table(group)),
-    found: groups.map(group => F64(group.found())),
+    parts: copies.map((group, count) => Part {
+      group,
+      copies: F64(count),
+      found: F64(group.found()),
+      table: Table(group),
+    }),
     seen: F64(counts.sum()),
     exact_fit: counts.sum(count => times_log(F64(count))),
   }
@@ -79,8 +88,8 @@ fn Profile.new(groups: [Group], counts: [Int]) -> Profile {
 // Fits the model as if this many were unseen, and returns the log likelihood.
 fn Profile.fit(edit self, unseen: F64) -> F64 fails NotConverged {
   var log_likelihood = 0.0
-  for at in 0..@tables.size {
-    log_likelihood += @tables[at].fit(@seen - @found[at] + unseen)
+  for edit part in @parts {
+    log_likelihood += part.copies * part.table.fit(@seen - part.found + unseen)
   }
 
   log_likelihood
@@ -89,7 +98,7 @@ fn Profile.fit(edit self, unseen: F64) -> F64 fails NotConverged {
 // How many more keys the fit expects to be seen than really were. It's zero at the estimate.
 fn Profile.surplus(edit self, unseen: F64) -> F64 fails NotConverged {
   _ = @fit(unseen)
-  log_unseen_share = @tables.sum(table => table.log_shares[0])
+  log_unseen_share = @parts.sum(part => part.copies * part.table.log_shares[0])
   -(@seen + unseen) * log_unseen_share.expm1() - @seen
 }
 
@@ -102,9 +111,9 @@ fn Profile.deviance(edit self, unseen: F64) -> F64 fails NotConverged {
 // only has to fit the keys that it found.
 fn Profile.deviance_at_infinity(self) -> F64 fails NotConverged {
   var log_likelihood = 0.0
-  for at, group in @groups {
-    var table = Table.without_missed(group)
-    log_likelihood += table.fit(0.0) + times_log(@found[at])
+  for part in @parts {
+    var table = Table.without_missed(part.group)
+    log_likelihood += part.copies * (table.fit(0.0) + times_log(part.found))
   }
 
   2.0 * (@exact_fit - log_likelihood)

@@ -59,6 +59,20 @@ test "up to sixty lists agree with the formula for pairs that don't touch" {
     or (fit.estimate.unseen_low == 0.0 and at_low - at_count < 3.841458820694)
 }
 
+test "lists of equal size that don't overlap each count toward the lower limit" {
+  sources = List.filled_by(each(2, 3, 20), day => Source<Int> {
+    name: "{day}",
+    keys: [2 * day, 2 * day + 1],
+  })
+
+  keys = sources.flat_map(source => source.keys)
+  fit = fit_of(unseen.count(sources), Model {})
+  low = fit.estimate.unseen_low
+  apart = sources.sum(source => log_likelihood([source], keys, low))
+  expect is_about(fit.deviance, 0.0)
+  expect is_about(2.0 * (log_likelihood(sources, keys, low) - apart), 3.841458820694)
+}
+
 // The next two are well within a test's limit if the work is in proportion, and far over it if not.
 
 test "listing models takes work in proportion to their number" {

@@ -31,7 +31,7 @@ type SmallKey = Int where 0 <= it < 12
 test "the counts agree with looking for every key on every list" (lists: [List<SmallKey>; 3]) {
   tally = unseen.count(List.filled_by(3, i => Source { name: "{i}", keys: lists[i] }))
   keys = List.filled_by(12, key => key).filter(key => lists.any(list => list.has(key)))
-  expect tally.seen == keys.size
+  expect tally.seen == keys.size and tally.sizes == lists[..].map(list => Set.of(list).size)
   for bits in 0..8 {
     pattern = List.filled_by(3, i => ((bits >> i) & 1) == 1)
     expect tally.count_of(pattern) == keys.count(key => lists.map(list => list.has(key)) == pattern)
