@@ -93,4 +93,4 @@ No proof says that a number is right, or that any model gets one. These are only
 Checked at run time: indexes, integer overflow, and that a confidence is between 0 and 1, which all
 panic (`Confidence.of(x)` tests one from outside). A model is excluded as a `numerical_failure` if
 the search for identification overflows, its fit doesn't converge, or its deviance isn't finite.
-We know of no lists that cause one, and no test makes a fit run out of steps.
+We know of no lists that cause one, after a million random studies of up to ten lists.

@@ -59,11 +59,11 @@ pub fn Table.fit(edit self, missed: F64) -> F64 fails NotConverged {
   log_likelihood
 }
 
-fn Table.climb(edit self, total: F64) fails NotConverged {
+fn Table.climb(edit self, total: F64, most_steps: Int = max_steps) fails NotConverged {
   // Cell 0 is left out, since it may be vastly larger than the counts that decide the fit.
   least_gain = tolerance * max(@counts[1..].sum(), 1.0)
   observed = sums_over_supersets(@counts)
-  for _ in 0..max_steps {
+  for _ in 0..most_steps {
     shares = @log_shares.map(log_share => log_share.exp())
     margins = sums_over_supersets(shares)
     gradient = @terms.map(term => observed[term] - total * margins[term])

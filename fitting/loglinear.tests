@@ -40,3 +40,9 @@ test "without the missed cell, the found keys take all of the share" {
   var table = Table.without_missed(Group { counts: [9, 1, 1, 0, 2, 0, 0, 0], terms: chain })
   expect table.fit(0.0).is_near(2.0 * (0.25).ln() + 2.0 * (0.5).ln(), 1e-10)
 }
+
+test "a fit that runs out of steps fails, and doesn't pass for converged" {
+  var table = Table(Group { counts: [900, 10, 20, 30, 40, 50, 60, 70], terms: triangle })
+  expect table.climb(1180.0, most_steps: 2) fails NotConverged {}
+  table.climb(1180.0)
+}
