@@ -49,6 +49,11 @@ limit are `none`.
 - The estimate is by maximum likelihood, with no small-sample correction. For two lists, it's
   Lincoln and Petersen's. The interval is from the profile deviance (Regal and Hook, 1984).
 - `best()`'s interval assumes that its model is right, so prefer `across_models()` for a decision.
+  But that only covers the models that were fitted. It leaves out an excluded model, even one that
+  fits far better. Beyond ten lists, no default rival has two pairs, so if you suspect several, pass
+  your own models.
+- When the population is tiny or only about two are missed, a 95% interval may hold the truth only
+  89% of the time. When an interval spans many powers of ten, don't rely on its estimate.
 - Every model assumes a population that doesn't change, keys that match exactly, and no dependence
   beyond pairs. Members that no list could find are invisible to all of them. Two lists can't show
   their own dependence, so their interval rests on independence alone.
@@ -74,8 +79,8 @@ Proved, for the calls that return:
 - The fits are in order of AIC, to within a margin for rounding error. `best()` is the estimate of
   the first model given among those that tie for the lowest. That the margin is the right size, and
   that near ties further down keep their order, is only tested.
-- A model is plausible just when its support, e^(-d/2) for an AIC that's d above the lowest, is at
-  least an eighth.
+- A model is plausible just when its support, e^(-d/2) for an AIC that's d above the best one's, is
+  at least an eighth.
 - The interval across models takes in those of the best model and every plausible one, and is no
   wider: each of its limits is one of theirs.
 
@@ -88,7 +93,8 @@ No proof says that a number is right, or that any model gets one. These are only
   against a formula, but only for models in which no list is in two pairs.
 - That 95% intervals hold the truth about 95% of the time, in simulated studies of three lists under
   the right model.
-- The lists' sizes, the default rivals, each pair's ratio, the limit of ten linked lists, and the printed report.
+- The lists' sizes, the default rivals, each pair's ratio, the limit of ten linked lists, and the
+  printed report.
 
 Checked at run time: indexes, integer overflow, and that a confidence is between 0 and 1, which all
 panic (`Confidence.of(x)` tests one from outside). A model is excluded as a `numerical_failure` if
