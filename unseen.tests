@@ -1,4 +1,5 @@
 import random
+import ./tests/precise { precise_unseen }
 
 test "a pair counts once, however it's written" {
   model = Model { pairs: [("C", "A"), ("A", "B"), ("A", "C")] }
@@ -65,4 +66,70 @@ test "at any size, fits that tie are in the order given, and the rest are in ord
       }
     }
   }
+}
+
+// Each of `pairs` is the mask of two lists. Returns none unless the overlaps limit the unseen count
+// on both sides, as the plain version needs.
+fn limited_estimate(cells: [Int], pairs: [Int]) -> Estimate? {
+  tally = scaled_tally(cells, 1)
+  links = pairs.map(pair => (Int(pair.trailing_zeros()), Int(63 - pair.leading_zeros())))
+  groups = grouping.split(tally.sizes, links, tally.counts) else panic("a small model")
+  freedom = identify.freedom(groups, tally.seen)
+  if freedom.can_grow or freedom.can_vanish { return none }
+
+  :fitted(fit) = tally.fit(Model { pairs: links.map(((a, b)) => ("{a}", "{b}")) }) else {
+    panic("an identified model was excluded")
+  }
+
+  fit.estimate
+}
+
+fn expect_right(estimate: Estimate?, cells: [Int], pairs: [Int]) {
+  right =
+    precise_unseen(cells, List.filled_by(cells.size.trailing_zeros(), list => 1 << list) + pairs)
+  expect estimate?.unseen is some(found) and found.is_near(right, max(0.01 * right, 1e-6))
+}
+
+fn pair_masks(list_count: Size) -> List<Int> {
+  List.filled_by(1 << list_count, mask => mask).filter(mask => mask.count_ones() == 2)
+}
+
+// Only about one such table in a hundred has an almost flat likelihood. So half of the runs keep
+// drawing until the estimate is over 0.01, and its upper limit is a million times as much.
+test "however lopsided the table, an estimate is within 1% of the right answer" {
+  var rng = random.new(each(0..40))
+  wants_flat = each(true, false)
+  loop {
+    list_count = rng.between(4, 5)
+    many = 10.pow(rng.between(3, 8))
+    (empty, full) = (0.5 * rng.float(), 0.2 + 0.4 * rng.float())
+    cells = List.filled_by(1 << list_count, cell => {
+      if cell == 0 or rng.chance(empty) {
+        0
+      } else if rng.chance(full) {
+        rng.between(many, 2 * many)
+      } else {
+        1
+      }
+    })
+
+    pairs = pair_masks(list_count).filter(_ => rng.chance(0.95))
+    estimate = limited_estimate(cells, pairs) else continue
+    count = estimate.unseen else panic("it's limited")
+    high = estimate.unseen_high else panic("it's limited")
+    if wants_flat and not 1e4 < 1e6 * count < high { continue }
+    expect_right(estimate, cells, pairs)
+    return
+  }
+}
+
+test "a flat model's estimate is still right beside a list that it doesn't link" {
+  many = each(1000, 400_000, 100_000_000)
+  flat = [0, many, 1, 1, 1, many, many, 1, 1, 0, 0, 0, 1, many, 0, many]
+
+  // The fifth list is empty, or it has one key: a new one, or one from this cell of the others.
+  key = each(-1, 0, 1, 6, 15)
+  var cells = flat[..] + List.filled_by(16, cell => Int(cell == key))
+  if key > 0 { cells[key] -= 1 }
+  expect_right(limited_estimate(cells, pair_masks(4)), cells, pair_masks(4))
 }
