@@ -19,9 +19,6 @@
 - **Is 89% close enough for a 95% interval?** That's the least that we've measured under the right
   model: for a population of ten, or when about two members are missed. The alternative is a wider,
   exact interval for small counts.
-- **Does an estimate need to be precise when its interval says almost nothing?** We say no. On one
-  lopsided table of 1.8 million keys, whose interval is 815 to 5e24, the estimate is 8.0e13 and
-  should be 3.4e13. The alternative is a fit in higher precision.
 
 ## Rules that must always hold
 1. Each distinct key is counted once, in the pattern of exactly the lists that have it.
@@ -47,5 +44,5 @@
 - Excluded models stay in the order given.
 - A fit's dependences give each pair once, with its lists in the order that they were counted.
 - Estimates and limits aren't rounded to whole numbers. The printed report shows one decimal place.
-- Where the likelihood is almost flat, so that an interval spans many powers of ten, rounding can
-  put the estimate out by a factor of two or more. Its limits keep their digits.
+- An estimate is within 1% of the maximum-likelihood answer, even where the likelihood is almost
+  flat. One that's under 0.0001 is within a millionth of a key.

@@ -53,7 +53,7 @@ limit are `none`.
   fits far better. Beyond ten lists, no default rival has two pairs, so if you suspect several, pass
   your own models.
 - When the population is tiny or only about two are missed, a 95% interval may hold the truth only
-  89% of the time. When an interval spans many powers of ten, don't rely on its estimate.
+  89% of the time.
 - Every model assumes a population that doesn't change, keys that match exactly, and no dependence
   beyond pairs. Members that no list could find are invisible to all of them. Two lists can't show
   their own dependence, so their interval rests on independence alone.
@@ -91,6 +91,9 @@ No proof says that a number is right, or that any model gets one. These are only
 - The estimates, limits and deviances. They're checked against textbook formulas, a published study,
   and a plain version on sparse tables of four to ten lists. From 11 to 60 lists, they're checked
   against a formula, but only for models in which no list is in two pairs.
+- That an estimate is within 1% of the right one (or a millionth of a key), however flat the
+  likelihood. That's checked against a fit in big integers, on lopsided tables of four and five
+  lists.
 - That 95% intervals hold the truth about 95% of the time, in simulated studies of three lists under
   the right model.
 - The lists' sizes, the default rivals, each pair's ratio, the limit of ten linked lists, and the

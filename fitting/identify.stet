@@ -6,7 +6,7 @@
 // alone and raises no empty cell. If such a direction raises the cell of the unseen keys, nothing
 // limits their number from above. If one lowers that cell, nothing keeps their number from zero.
 
-import ./groups { Group, includes }
+import ./groups { Group, Mask, includes }
 
 // A model whose unseen count can do both isn't identified: every count fits equally well.
 pub data Freedom { can_grow: Bool, can_vanish: Bool }
@@ -15,15 +15,18 @@ pub data Freedom { can_grow: Bool, can_vanish: Bool }
 pub data Overflow {}
 
 // Has a number for each cell of a group. Only their signs and ratios matter.
-type Direction = List<Int>
+pub type Direction = List<Int>
 
 // The search changes a direction by adding multiples of levers. A lever that `holds` a cell is the
 // only one that moves that cell, which is at zero. It lowers the cell, so it can't be subtracted.
 data Lever { direction: Direction, holds: Int? = none }
 
+const max_greedy_steps = 10_000
+
 // Combines the answers for the groups. All of them have to allow growth, and a key that's in two
 // groups rules it out. One group that can empty its cell 0 is enough to leave nobody unseen.
-pub fn freedom(groups: [Group], seen: Int, greedy_steps: Int = 10_000) -> Freedom fails Overflow {
+pub fn freedom(groups: [Group], seen: Int, greedy_steps: Int = max_greedy_steps) -> Freedom
+    fails Overflow {
   var can_grow = groups.sum(group => group.found()) == seen, can_vanish = seen == 0
   for group in groups {
     saw_everything = group.found() == seen
@@ -36,12 +39,14 @@ pub fn freedom(groups: [Group], seen: Int, greedy_steps: Int = 10_000) -> Freedo
   Freedom { can_grow, can_vanish }
 }
 
-fn group_freedom(group: Group, greedy_steps: Int) -> Freedom fails Overflow {
-  // The term with no lists is the intercept, which applies to every cell.
-  var levers = (group.terms + [0]).map(term => Lever {
-    direction: List.filled_by(group.counts.size, cell => Int(includes(cell, term))),
-  })
+// Whether a group fits any count in its cell 0 equally well, as a lone list does.
+pub fn fits_any_count(group: Group) -> Bool fails Overflow {
+  own = group_freedom(group, max_greedy_steps)
+  own.can_grow and own.can_vanish
+}
 
+fn group_freedom(group: Group, greedy_steps: Int) -> Freedom fails Overflow {
+  var levers = levers_of(group.terms, group.counts.size)
   for cell in 1..group.counts.size {
     if group.counts[cell] > 0 { _ = pin(edit levers, cell) }
   }
@@ -51,6 +56,26 @@ fn group_freedom(group: Group, greedy_steps: Int) -> Freedom fails Overflow {
     can_grow: can_avoid_raising(negated(lowering), levers, greedy_steps),
     can_vanish: can_avoid_raising(lowering, levers, greedy_steps),
   }
+}
+
+// Returns a direction for each cell that isn't decided by those before it in `order`, which has all
+// the cells. Each direction moves its own cell, and otherwise only later cells that have none.
+pub fn basis(terms: [Mask], order: [Int]) -> List<(Int, Direction)> fails Overflow {
+  var levers = levers_of(terms, order.size), found = List<(Int, Direction)>()
+  for cell in order {
+    lowering = pin(edit levers, cell) else continue
+    for edit earlier in found { cancel(edit earlier.1, lowering, cell) }
+    found.push((cell, lowering))
+  }
+
+  found
+}
+
+fn levers_of(terms: [Mask], cell_count: Size) -> List<Lever> {
+  // The term with no lists is the intercept, which applies to every cell.
+  (terms + [0]).map(term => Lever {
+    direction: List.filled_by(cell_count, cell => Int(includes(cell, term))),
+  })
 }
 
 // Keeps just the combinations of levers that leave a cell alone. If any lever moved the cell, it

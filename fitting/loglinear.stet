@@ -4,8 +4,11 @@
 // fit is kept as each cell's share and not as parameters, and it ends when the likelihood stops
 // rising. By then those cells' shares are too small to matter.
 
-import math { dot }
+part polish
+
+import math { dot, exact_dot, sum_of_pairs }
 import ./groups { Group, Mask }
+import ./identify
 
 // The search stops when a step would gain less than this for each key.
 const tolerance = 1e-14
@@ -74,14 +77,16 @@ fn Table.climb(edit self, total: F64, most_steps: Int = max_steps) fails NotConv
     // The last step is too small for its gain to be measured, but still adds digits to the shares.
     is_last = slope <= least_gain
     length = if is_last { 1.0 } else { step_length(@counts, shares, changes, slope) }
-    @log_shares = normalized(List.filled_by(changes.size, cell => {
-      @log_shares[cell] + length * changes[cell]
-    }))
-
+    @move(changes, length)
     if is_last { return }
   }
 
   fail NotConverged {}
+}
+
+fn Table.move(edit self, changes: [F64], length: F64) {
+  @log_shares =
+    normalized(List.filled_by(changes.size, cell => { @log_shares[cell] + length * changes[cell] }))
 }
 
 // Halves the step until it gains a fair part of what its slope promises.

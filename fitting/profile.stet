@@ -31,12 +31,7 @@ pub fn solve(groups: [Group], counts: [Int], freedom: Freedom, cutoff: F64) -> S
     return Solution { unseen: none, low, high: none, deviance }
   }
 
-  unseen = if freedom.can_vanish {
-    0.0
-  } else {
-    crossing(0.0, F64.infinity(), count => profile.surplus(count))
-  }
-
+  unseen = if freedom.can_vanish { 0.0 } else { profile.estimate() }
   deviance = finite(profile.deviance(unseen))
   high = crossing(unseen, F64.infinity(), count => profile.deviance(count) - deviance - cutoff)
 
@@ -67,7 +62,7 @@ pub fn cutoff_for(confidence: F64) -> F64 {
 type Profile { parts: List<Part>, seen: F64, exact_fit: F64 }
 
 // Equal groups share one fit. Among many short lists, most are as long as some other.
-type Part { group: Group, copies: F64, found: F64, table: Table }
+type Part { group: Group, copies: Int, found: F64, table: Table }
 
 fn Profile.new(groups: [Group], counts: [Int]) -> Profile {
   var copies = Map<Group, Int>()
@@ -76,7 +71,7 @@ fn Profile.new(groups: [Group], counts: [Int]) -> Profile {
   Profile {
     parts: copies.map((group, count) => Part {
       group,
-      copies: F64(count),
+      copies: count,
       found: F64(group.found()),
       table: Table(group),
     }),
@@ -89,17 +84,59 @@ fn Profile.new(groups: [Group], counts: [Int]) -> Profile {
 fn Profile.fit(edit self, unseen: F64) -> F64 fails NotConverged {
   var log_likelihood = 0.0
   for edit part in @parts {
-    log_likelihood += part.copies * part.table.fit(@seen - part.found + unseen)
+    log_likelihood += F64(part.copies) * part.table.fit(@seen - part.found + unseen)
   }
 
   log_likelihood
 }
 
+// `surplus` can be out by about 1e-13 for each key seen, so a value above this is real.
+const least_sure_surplus = 1e-10
+
+// Returns the unseen count at which the surplus is zero, to within 0.1% and a millionth of a key.
+// Unless the surplus has clearly risen by then, rounding may have put the zero there, so it's found
+// again the slow way.
+fn Profile.estimate(edit self) -> F64 fails NotConverged {
+  claim if succeeds { result >= 0.0 and result.is_finite() }
+
+  rough = crossing(0.0, F64.infinity(), count => @surplus(count))
+  if @surplus(1.001 * rough + 1e-6) > least_sure_surplus * @seen { return rough }
+
+  fits_any =
+    @parts.map(part => identify.fits_any_count(part.group) catch _ { fail NotConverged {} })
+  crossing(0.0, F64.infinity(), count => @precise_surplus(count, fits_any))
+}
+
 // How many more keys the fit expects to be seen than really were. It's zero at the estimate.
 fn Profile.surplus(edit self, unseen: F64) -> F64 fails NotConverged {
   _ = @fit(unseen)
-  log_unseen_share = @parts.sum(part => part.copies * part.table.log_shares[0])
+  log_unseen_share = @parts.sum(part => F64(part.copies) * part.table.log_shares[0])
   -(@seen + unseen) * log_unseen_share.expm1() - @seen
+}
+
+// The same, without subtracting large numbers that are nearly equal. It joins the groups one at a
+// time, as two independent lists that each have a surplus of their own. A group that fits any count
+// has none. `found` needn't be the true count for the groups so far, as long as it ends at `seen`.
+fn Profile.precise_surplus(edit self, unseen: F64, fits_any: [Bool]) -> F64 fails NotConverged {
+  total = @seen + unseen
+  var found = 0.0, surplus = 0.0
+  for at, edit part in @parts {
+    missed = @seen - part.found + unseen
+    own = if fits_any[at] { 0.0 } else { part.table.precise_surplus(missed) }
+    for _ in 0..part.copies {
+      added = min(part.found, @seen - found)
+      both = part.found - added
+
+      // This is the difference between the products of the two lists' diagonal cells.
+      cross = (@seen - found - added + unseen) * both - (found - both) * added
+      surplus = cross / total
+        + surplus * ((missed - own) / total)
+        + own * ((@seen - found + unseen) / total)
+      found += added
+    }
+  }
+
+  surplus
 }
 
 fn Profile.deviance(edit self, unseen: F64) -> F64 fails NotConverged {
@@ -113,7 +150,7 @@ fn Profile.deviance_at_infinity(self) -> F64 fails NotConverged {
   var log_likelihood = 0.0
   for part in @parts {
     var table = Table.without_missed(part.group)
-    log_likelihood += part.copies * (table.fit(0.0) + times_log(part.found))
+    log_likelihood += F64(part.copies) * (table.fit(0.0) + times_log(part.found))
   }
 
   2.0 * (@exact_fit - log_likelihood)
