@@ -62,10 +62,12 @@ pub spec fn Model.has_pair(self, first: Text, second: Text) -> Bool {
 }
 
 // Returns every pair of the lists.
-pub fn Tally.pairs(self) -> List<Pair> {
+pub fn Tally.pairs(self) -> List<Pair> { pairs_of(@names) }
+
+fn pairs_of(names: [Text]) -> List<Pair> {
   var pairs = List<Pair>()
-  for i, first in @names {
-    for second in @names[i + 1..] { pairs.push((first, second)) }
+  for i, first in names {
+    for second in names[i + 1..] { pairs.push((first, second)) }
   }
 
   pairs
@@ -92,12 +94,13 @@ const max_lists_for_every_model = 4
 
 // The models that `compare` tries unless it's given others. For up to four lists, that's every
 // choice of pairs. For more, it's independence, each single pair, and (up to ten lists) all the
-// pairs at once.
+// pairs at once. Empty lists are left out, so that they can't change the answer.
 pub fn Tally.rivals(self) -> List<Model> {
-  pairs = @pairs()
-  if @names.size <= max_lists_for_every_model { return models_from(pairs) }
+  lists = List.filled_by(@names.size, list => list).filter(list => @sizes[list] > 0)
+  pairs = pairs_of(lists.map(list => @names[list]))
+  if lists.size <= max_lists_for_every_model { return models_from(pairs) }
 
   var models = models_from(pairs, most: 1)
-  if @names.size <= grouping.max_group_size { models.push(Model { pairs }) }
+  if lists.size <= grouping.max_group_size { models.push(Model { pairs }) }
   models
 }

@@ -4,8 +4,12 @@ pub const letters: List<Text> = ["A", "B", "C", "D", "E", "F", "G", "H", "I", "J
 
 // Makes lists named A, B and so on. `counts[mask]` keys are on the lists whose bits the mask has,
 // so three lists go in the order: none, A, B, AB, C, AC, BC, ABC.
-pub fn tally_of(counts: [Int]) -> Tally {
-  var sources = letters[..counts.size.trailing_zeros()].map(name => Source<Int> { name, keys: [] })
+pub fn sources_of(counts: [Int]) -> List<Source<Int>> {
+  var sources = List.filled_by(counts.size.trailing_zeros(), list => Source<Int> {
+    name: "{Char(u8('A' + list))}",
+    keys: [],
+  })
+
   var key = 0
   for mask, count in counts {
     for _ in 0..count {
@@ -16,7 +20,20 @@ pub fn tally_of(counts: [Int]) -> Tally {
     }
   }
 
-  unseen.count(sources) catch e { panic("{e}") }
+  sources
+}
+
+pub fn tally_of(counts: [Int]) -> Tally {
+  unseen.count(sources_of(counts)) catch e { panic("{e}") }
+}
+
+// Each pattern has one key, times 3 for each of the first `pair_count` of AB, CD, EF and so on that
+// it has both or neither of. So 3^pair_count are unseen.
+pub fn paired_counts(list_count: Size, pair_count: Size) -> List<Int> {
+  List.filled_by(1 << list_count, mask => {
+    twos = List.filled_by(pair_count, pair => (mask >> (2 * pair)) & 0b11)
+    if mask == 0 { 0 } else { 3.pow(twos.count(two => two == 0b00 or two == 0b11)) }
+  })
 }
 
 // Reads pairs written as "AB BC".

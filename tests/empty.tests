@@ -1,0 +1,55 @@
+// A reviewer who found nothing mustn't change the answer.
+
+import random
+import unseen { Source }
+import ./helpers { is_about, model_of, paired_counts, sources_of }
+
+fn empty_lists(count: Size) -> List<Source<Int>> {
+  List.filled_by(count, at => Source { name: "empty {at}", keys: [] })
+}
+
+test "four lists keep their 64 rivals and their answer beside an empty one" {
+  (before, after, aic) = each((0, 0, 14.0), (1, 0, 16.0), (0, 1, 16.0))
+  sources = sources_of(paired_counts(4, 2))
+  tally = unseen.count(empty_lists(before) + sources + empty_lists(after))
+  report = tally.compare()
+  expect tally.seen == 55 and tally.rivals().size == 64
+  expect tally.rivals() == unseen.count(sources).rivals()
+  expect report.fits[0].model.name() == "A*B + C*D" and is_about(report.fits[0].aic, aic)
+  expect "{report.across_models()}" == "9.0 (1.0 to 40.4)"
+}
+
+test "an empty list is still in the tally and its pairs, and may be named in a model" {
+  tally = unseen.count(sources_of([0, 9, 9, 5, 0, 0, 0, 0]))
+  expect tally.sizes == [14, 14, 0] and tally.pairs() == [("A", "B"), ("A", "C"), ("B", "C")]
+  expect tally.rivals() == [model_of(""), model_of("AB")]
+  expect tally.compare([model_of("AC")]).fits.map(fit => fit.model.name()) == ["A*C"]
+}
+
+test "empty lists, wherever they're put, change no default rival, estimate or limit" {
+  var rng = random.new(each(0..150))
+  population = rng.between(1, 60)
+  var sources = List.filled_by(rng.below(13), list => Source {
+    name: "{list}",
+    keys: List.filled_by(rng.between(1, 12), _ => rng.below(population)),
+  })
+
+  // A list that shares another's keys gives the rivals a dependence to find.
+  for at in 1..sources.size {
+    if rng.chance(0.3) { sources[at].keys += copy sources[rng.below(at)].keys }
+  }
+
+  alone = unseen.count(sources)
+  for empty in empty_lists(rng.between(1, 8)) {
+    sources.insert(rng.between(0, sources.size), empty)
+  }
+
+  padded = unseen.count(sources)
+  expect padded.rivals() == alone.rivals()
+
+  (before, after) = (alone.compare(), padded.compare())
+  expect after.best() == before.best() and after.across_models() == before.across_models()
+  expect after.fits.map(fit => (fit.model, fit.estimate))
+    == before.fits.map(fit => (fit.model, fit.estimate))
+  expect after.excluded == before.excluded
+}
