@@ -38,7 +38,7 @@ demo/main.stet is a longer example, and demo/main.tests has what it prints.
 | `report.fits` | Each model's estimate, deviance, AIC, and how much its pairs attract or avoid, best first. |
 | `report.excluded` | Each model that has no answer, and why. |
 | `tally.fit(model, confidence)` | One model's fit, or its exclusion. |
-| `tally.rivals()` | For up to four lists, every choice of pairs. For more, independence, each single pair, and (up to ten lists) all pairs at once. |
+| `tally.rivals()` | For up to four lists, every choice of pairs. For more, independence, each single pair, (up to ten lists) all pairs at once, and then the models that a search finds. Empty lists don't count, and are in none of the pairs. |
 | `unseen.models_from(pairs, most)` | A model for each choice of at most `most` pairs, from your own or from `tally.pairs()`. |
 
 An `Estimate` has `seen`, `unseen`, `unseen_low` and `unseen_high`. Its `total()`, `total_low()` and
@@ -50,8 +50,11 @@ limit are `none`.
   Lincoln and Petersen's. The interval is from the profile deviance (Regal and Hook, 1984).
 - `best()`'s interval assumes that its model is right, so prefer `across_models()` for a decision.
   But that only covers the models that were fitted. It leaves out an excluded model, even one that
-  fits far better. Beyond ten lists, no default rival has two pairs, so if you suspect several, pass
-  your own models.
+  fits far better.
+- Beyond four lists, the search for rivals starts from independence, and adds the best pair for as
+  long as that lowers the AIC by more than 2 ln(P), where P is the number of pairs of lists. It stops
+  at ten pairs. That's a rule of thumb, which can miss a dependence, so if you suspect one, pass your
+  own models.
 - When the population is tiny or only about two are missed, a 95% interval may hold the truth only
   89% of the time.
 - Every model assumes a population that doesn't change, keys that match exactly, and no dependence
@@ -95,7 +98,9 @@ No proof says that a number is right, or that any model gets one. These are only
   likelihood. That's checked against a fit in big integers, on lopsided tables of four and five
   lists.
 - That 95% intervals hold the truth about 95% of the time, in simulated studies of three lists under
-  the right model.
+  the right model. The interval across models is checked on twelve lists with three dependent pairs.
+- The search for rivals, which is checked against a plain version that fits every pair in every
+  round, and that empty lists change no default rival, estimate or limit.
 - The lists' sizes, the default rivals, each pair's ratio, the limit of ten linked lists, and the
   printed report.
 

@@ -64,10 +64,10 @@ pub spec fn Model.has_pair(self, first: Text, second: Text) -> Bool {
 // Returns every pair of the lists.
 pub fn Tally.pairs(self) -> List<Pair> { pairs_of(@names) }
 
-fn pairs_of(names: [Text]) -> List<Pair> {
-  var pairs = List<Pair>()
-  for i, first in names {
-    for second in names[i + 1..] { pairs.push((first, second)) }
+fn pairs_of<T: Copy>(items: [T]) -> List<(T, T)> {
+  var pairs = List<(T, T)>()
+  for i, first in items {
+    for second in items[i + 1..] { pairs.push((first, second)) }
   }
 
   pairs
@@ -93,14 +93,21 @@ pub fn models_from(pairs: [Pair], most: Size? = none) -> List<Model> {
 const max_lists_for_every_model = 4
 
 // The models that `compare` tries unless it's given others. For up to four lists, that's every
-// choice of pairs. For more, it's independence, each single pair, and (up to ten lists) all the
-// pairs at once. Empty lists are left out, so that they can't change the answer.
+// choice of pairs. For more, it's independence, each single pair, (up to ten lists) all the pairs
+// at once, and then the models that a search finds by adding one pair at a time. Empty lists are
+// left out, so that they can't change the answer.
 pub fn Tally.rivals(self) -> List<Model> {
   lists = List.filled_by(@names.size, list => list).filter(list => @sizes[list] > 0)
-  pairs = pairs_of(lists.map(list => @names[list]))
+  links = pairs_of(lists)
+  pairs = @named(links)
   if lists.size <= max_lists_for_every_model { return models_from(pairs) }
 
   var models = models_from(pairs, most: 1)
   if lists.size <= grouping.max_group_size { models.push(Model { pairs }) }
+  for step in @path(links) { models.push_unique(Model { pairs: @named(step) }) }
   models
+}
+
+fn Tally.named(self, links: [(Int, Int)]) -> List<Pair> {
+  links.map(((a, b)) => (@names[a], @names[b]))
 }

@@ -80,3 +80,9 @@ fn lowest_tie(aics: [F64], aic: F64, margin: F64) -> F64 {
 
   aics[aics.partition_point(other => other < aic - margin)]
 }
+
+// Returns the position of the first value that ties for the lowest.
+fn first_lowest(values: [F64], margin: F64) -> Int? {
+  lowest = try values.min()
+  values.find_where(value => value - margin <= lowest)
+}

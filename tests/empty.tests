@@ -19,6 +19,15 @@ test "four lists keep their 64 rivals and their answer beside an empty one" {
   expect "{report.across_models()}" == "9.0 (1.0 to 40.4)"
 }
 
+test "five lists keep their 13 rivals and their answer beside six empty ones" {
+  (empty_count, aic) = each((0, 16.0), (6, 28.0))
+  tally = unseen.count(sources_of(paired_counts(5, 2)) + empty_lists(empty_count))
+  report = tally.compare()
+  expect tally.seen == 119 and tally.rivals().size == 13
+  expect report.fits[0].model.name() == "A*B + C*D" and is_about(report.fits[0].aic, aic)
+  expect "{report.across_models()}" == "9.0 (3.0 to 18.1)"
+}
+
 test "an empty list is still in the tally and its pairs, and may be named in a model" {
   tally = unseen.count(sources_of([0, 9, 9, 5, 0, 0, 0, 0]))
   expect tally.sizes == [14, 14, 0] and tally.pairs() == [("A", "B"), ("A", "C"), ("B", "C")]

@@ -73,7 +73,8 @@ test "lists of equal size that don't overlap each count toward the lower limit" 
   expect is_about(2.0 * (log_likelihood(sources, keys, low) - apart), 3.841458820694)
 }
 
-// The next two are well within a test's limit if the work is in proportion, and far over it if not.
+// The next three are well within a test's limit if the work is in proportion, and far over it if
+// not.
 
 test "listing models takes work in proportion to their number" {
   (pair_count, most, model_count) = each((200_000, 1, 200_001), (600, 2, 180_301), (16, 16, 65_536))
@@ -86,4 +87,10 @@ test "a model doesn't go through every pattern again for each list that it leave
   tally = unseen.count(catches(edit rng, 50_000, List.filled(1000, 250)))
   models = unseen.models_from(tally.pairs().first_items(200), most: 1)
   expect tally.compare(models).fits.size == 201
+}
+
+test "the search for more rivals doesn't fit every pair of independent lists" {
+  var rng = random.new(1)
+  tally = unseen.count(catches(edit rng, 5000, List.filled(700, 30)))
+  expect tally.rivals().size == 1 + 700 * 699 / 2
 }
