@@ -34,7 +34,8 @@ demo/main.stet is a longer example, and demo/main.tests has what it prints.
 | `unseen.count(sources)` | A `Tally` of how many distinct keys have each pattern of appearance, and the `sizes` of the lists. A key is any type that a Map takes. It fails if two lists share a name. |
 | `tally.compare(models, confidence)` | A `Report`. The defaults are `tally.rivals()` and 0.95. It fails if a pair doesn't name two different lists. |
 | `report.best()` | The `Estimate` of the model with the lowest AIC. A tie goes to the one given first. |
-| `report.across_models()` | The same estimate, with an interval that takes in every plausible model's: those with at least an eighth of the best one's `support`. |
+| `report.across_models()` | The same estimate, with an interval that takes in every plausible model's: those with at least an eighth of the best one's `support`. It has no upper limit if a model that allows any count fits better than the best. |
+| `report.better_unidentified()` | That model and its AIC, if there is one. `report.unidentified` has the AIC of each model that's excluded as `not_identified`. |
 | `report.fits` | Each model's estimate, deviance, AIC, and how much its pairs attract or avoid, best first. |
 | `report.excluded` | Each model that has no answer, and why. |
 | `tally.fit(model, confidence)` | One model's fit, or its exclusion. |
@@ -49,8 +50,9 @@ limit are `none`.
 - The estimate is by maximum likelihood, with no small-sample correction. For two lists, it's
   Lincoln and Petersen's. The interval is from the profile deviance (Regal and Hook, 1984).
 - `best()`'s interval assumes that its model is right, so prefer `across_models()` for a decision.
-  But that only covers the models that were fitted. It leaves out an excluded model, even one that
-  fits far better.
+  It only knows of the rivals. If one that the overlaps can't identify has a lower AIC than the best
+  fit, it runs from 0 with no upper limit, and the printed report names that model. Models that are
+  excluded for other reasons widen nothing.
 - Beyond four lists, the search for rivals starts from independence, and adds the best pair for as
   long as that lowers the AIC by more than 2 ln(P), where P is the number of pairs of lists. It stops
   at ten pairs. That's a rule of thumb, which can miss a dependence, so if you suspect one, pass your
@@ -74,18 +76,20 @@ Proved, for the calls that return:
 - `fit` and `compare` fail just when a pair doesn't name two different lists.
 - Each model that's compared is in the report, among the fits or the exclusions. Which models
   `rivals()` chooses is only tested.
-- A model only gets a number if the search for identification finished and didn't rule it out. It's
-  only excluded as `not_identified` if that search finished and did, so never for an overflow. That
-  the search gives the right answer is only tested.
-- AIC is the deviance plus 2 for the intercept, each list and each distinct pair. The deviance is
-  only tested.
+- A model only gets an estimate if the search for identification finished and didn't rule it out.
+  It's only excluded as `not_identified` if that search finished and did, so never for an overflow.
+  That the search gives the right answer is only tested.
+- A fit's AIC is the deviance plus 2 for the intercept, each list and each distinct pair. The
+  deviance is only tested.
 - The fits are in order of AIC, to within a margin for rounding error. `best()` is the estimate of
   the first model given among those that tie for the lowest. That the margin is the right size, and
   that near ties further down keep their order, is only tested.
 - A model is plausible just when its support, e^(-d/2) for an AIC that's d above the best one's, is
   at least an eighth.
-- The interval across models takes in those of the best model and every plausible one, and is no
-  wider: each of its limits is one of theirs.
+- The interval across models takes in those of the best model and every plausible one. If a
+  model that's excluded as `not_identified` has an AIC below the best fit's, by more than the margin,
+  the interval runs from 0 with no upper limit. Otherwise each of its limits is one of theirs. Such a
+  model's AIC, and which one the report names, are only tested.
 
 No proof says that a number is right, or that any model gets one. These are only tested:
 - Which models are excluded, and which get no upper limit. That's checked for every three-list model
@@ -107,4 +111,6 @@ No proof says that a number is right, or that any model gets one. These are only
 Checked at run time: indexes, integer overflow, and that a confidence is between 0 and 1, which all
 panic (`Confidence.of(x)` tests one from outside). A model is excluded as a `numerical_failure` if
 the search for identification overflows, its fit doesn't converge, or its deviance isn't finite.
-We know of no lists that cause one, after a million random studies of up to ten lists.
+We know of no lists that cause one, after a million random studies of up to ten lists. If the fit
+that gives a `not_identified` model its AIC ever failed, its deviance would be taken as 0, which can
+only widen the interval across models.

@@ -28,6 +28,9 @@ pub table Reason    | explanation: Str {
 
 pub data Exclusion { model: Model, reason: Reason }
 
+// A model that's excluded as `not_identified`. It allows any unseen count, but still has an AIC.
+pub data Unidentified { model: Model, aic: F64 }
+
 pub type Outcome = fitted(Fit) | excluded(Exclusion)
 
 // Fits one model. To see how much its assumptions matter, use `compare`.
@@ -67,12 +70,30 @@ pub fn Tally.fit(self, model: Model, confidence: Confidence = 0.95) -> Outcome f
     model,
     estimate,
     deviance,
-    aic: deviance + 2.0 * F64(1 + @names.size + links.size),
+    aic: @aic(deviance, links),
     dependences: links.map(((a, b)) => Dependence {
       pair: (@names[a], @names[b]),
       ratio: @overlap_ratio(a, b, estimate),
     }),
   })
+}
+
+fn Tally.aic(self, deviance: F64, links: [(Int, Int)]) -> F64 {
+  deviance + 2.0 * F64(1 + @names.size + links.size)
+}
+
+// Works out the AIC of a model that `fit` has excluded as `not_identified`.
+fn Tally.unidentified(self, model: Model) -> Unidentified fails BadPair {
+  claim fails == not model.is_valid_for(@names)
+  claim if succeeds { result.model == model }
+
+  links = model.links(@names)
+  groups = grouping.split(@sizes, links, @counts) else panic("`fit` split it")
+
+  // If this fit fails, the model might match the counts exactly. Assuming so can only widen the
+  // interval across models, where leaving it out could give a limit that the lists don't support.
+  deviance = profile.flat_deviance(groups, @counts.values()) catch _ { 0.0 }
+  Unidentified { model, aic: @aic(deviance, links) }
 }
 
 fn Tally.solve(self, links: [(Int, Int)], confidence: Confidence) -> profile.Solution fails Reason {

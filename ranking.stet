@@ -83,6 +83,16 @@ fn lowest_tie(aics: [F64], aic: F64, margin: F64) -> F64 {
 
 // Returns the position of the first value that ties for the lowest.
 fn first_lowest(values: [F64], margin: F64) -> Int? {
+  proved require margin >= 0.0, margin.is_finite()
+  proved require every value in values { not value.is_nan() }
+
+  claim (result is none) == values.is_empty()
+  claim if result is some(first) {
+    0 <= first < values.size
+      and values.all(other => values[first] - margin <= other)
+      and every earlier in values[..first] { values.any(other => other < earlier - margin) }
+  }
+
   lowest = try values.min()
   values.find_where(value => value - margin <= lowest)
 }

@@ -3,12 +3,14 @@
 part of unseen
 
 // `fits` is in order of AIC, so the best supported model is first. Those that tie, to within
-// rounding error, are in the order given.
+// rounding error, are in the order given. `unidentified` has the AIC of each model in `excluded`
+// whose reason is `not_identified`, in the same order.
 pub type Report {
   pub readonly seen: Size,
   pub readonly confidence: Confidence,
   pub readonly fits: List<Fit>,
   pub readonly excluded: List<Exclusion>,
+  pub readonly unidentified: List<Unidentified>,
 }
   claim every fit in @fits { fit.estimate.seen == @seen }
   claim every later in 0..@fits.size {
@@ -40,6 +42,14 @@ pub fn Tally.compare(self, models: [Model]? = none, confidence: Confidence = 0.9
     }
   }
 
+  // Just the models that allow any count are weighed against the best fit.
+  claim if succeeds {
+    result.unidentified.map(rival => rival.model)
+      == result.excluded
+        .filter(exclusion => exclusion.reason == :not_identified)
+        .map(exclusion => exclusion.model)
+  }
+
   // Models with the same AIC stay in the order given.
   claim if succeeds {
     every j in 0..result.fits.size {
@@ -64,7 +74,7 @@ pub fn Tally.compare(self, models: [Model]? = none, confidence: Confidence = 0.9
 
   claim if succeeds and not @has_overlap() { result.has_no_upper_limit() }
 
-  var fits = List<Fit>(), excluded = List<Exclusion>()
+  var fits = List<Fit>(), excluded = List<Exclusion>(), unidentified = List<Unidentified>()
   for at, model in (models else @rivals()) {
     invariant every fit in fits { asked[..at].has(fit.model) }
     invariant every j in 0..fits.size {
@@ -73,11 +83,14 @@ pub fn Tally.compare(self, models: [Model]? = none, confidence: Confidence = 0.9
 
     match @fit(model, confidence) {
       :fitted(fit) => fits.push(fit)
-      :excluded(exclusion) => excluded.push(exclusion)
+      :excluded(exclusion) => {
+        if exclusion.reason == :not_identified { unidentified.push(@unidentified(model)) }
+        excluded.push(exclusion)
+      }
     }
   }
 
-  Report { seen: @seen, confidence, fits: ranked(fits, tie_margin(@seen)), excluded }
+  Report { seen: @seen, confidence, fits: ranked(fits, tie_margin(@seen)), excluded, unidentified }
 }
 
 // The answer of the best supported model. Its interval assumes that this model is right. If every
@@ -96,7 +109,8 @@ pub fn Report.best(self) -> Estimate {
   @fits.first()?.estimate else Estimate.unknown(@seen)
 }
 
-// The same estimate, with an interval that takes in those of all the plausible models.
+// The same estimate, with an interval that takes in those of all the plausible models. If a
+// model that allows any count fits better than the best, it runs from 0 with no upper limit.
 pub fn Report.across_models(self) -> Estimate {
   claim result.seen == @seen and identical(result.unseen, @best().unseen)
   claim every fit in @fits {
@@ -105,23 +119,43 @@ pub fn Report.across_models(self) -> Estimate {
 
   claim result.covers(@best())
 
-  // It's no wider than it has to be: each limit is the best model's, or a plausible one's.
-  claim result.unseen_low == @best().unseen_low or any fit in @fits {
+  // No fit beats the best, so only an excluded model can allow any count and fit better.
+  claim if @is_outdone() { result.unseen_low == 0.0 and result.unseen_high is none }
+
+  // Unless it's outdone, it's no wider than it has to be: each limit is the best model's, or a
+  // plausible one's.
+  claim @is_outdone() or result.unseen_low == @best().unseen_low or any fit in @fits {
     @is_plausible(fit) and result.unseen_low == fit.estimate.unseen_low
   }
 
-  claim result.unseen_high == @best().unseen_high or any fit in @fits {
+  claim @is_outdone() or result.unseen_high == @best().unseen_high or any fit in @fits {
     @is_plausible(fit) and result.unseen_high == fit.estimate.unseen_high
   }
 
   claim if @has_no_upper_limit() { result.unseen_high is none }
 
   var estimate = @best()
+  if @better_unidentified() is not none { return estimate.widened(Estimate.unknown(@seen)) }
   for fit in @fits {
     if @is_plausible(fit) { estimate = estimate.widened(fit.estimate) }
   }
 
   estimate
+}
+
+// The model that leaves `across_models()` with no upper limit, by fitting better than the best
+// while it allows any count. Of several, it's the one with the lowest AIC, or the first given on a
+// tie.
+pub fn Report.better_unidentified(self) -> Unidentified? {
+  claim (result is not none) == @is_outdone()
+  claim if result is some(named) {
+    named.aic < @fits[0].aic - tie_margin(@seen)
+      and any rival in @unidentified { identical(rival, named) }
+  }
+
+  best = try @fits.first()
+  better = @unidentified.filter(rival => rival.aic < best.aic - tie_margin(@seen))
+  better[try first_lowest(better.map(rival => rival.aic), tie_margin(@seen))]
 }
 
 // How likely one of this report's fits is beside the best one, going by AIC. The best has 1.
@@ -145,6 +179,12 @@ pub fn Report.is_plausible(self, fit: Fit) -> Bool {
 
 pub spec fn Report.mentions(self, model: Model) -> Bool {
   @fits.any(fit => fit.model == model) or @excluded.any(exclusion => exclusion.model == model)
+}
+
+// Some model that isn't identified has a lower AIC than the best fit, and doesn't tie with it.
+pub spec fn Report.is_outdone(self) -> Bool {
+  not @fits.is_empty()
+    and any rival in @unidentified { rival.aic < @fits[0].aic - tie_margin(@seen) }
 }
 
 pub spec fn Report.has_no_upper_limit(self) -> Bool {

@@ -43,6 +43,12 @@ fn Report.summary(self) -> Text {
     }
 
     rows.push(["Unseen across models", "{@across_models()}"])
+    if @better_unidentified() is some(rival) {
+      rows.push([
+        "",
+        "because {rival.model.name()} fits better (AIC {rival.aic.to_fixed(1)}), and allows any count",
+      ])
+    }
   }
 
   unicode.format_table(rows, []).trim_end()

@@ -43,6 +43,11 @@ pub fn solve(groups: [Group], counts: [Int], freedom: Freedom, cutoff: F64) -> S
   Solution { unseen, low, high, deviance }
 }
 
+// The deviance of a model that isn't identified, which is the same for every unseen count.
+pub fn flat_deviance(groups: [Group], counts: [Int]) -> F64 fails NotConverged {
+  finite(Profile(groups, counts).deviance_at_infinity())
+}
+
 // Models are ranked by their deviance, so one that isn't a number mustn't get out.
 fn finite(deviance: F64) -> F64 fails NotConverged {
   if not deviance.is_finite() { fail NotConverged {} }

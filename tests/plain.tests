@@ -75,6 +75,8 @@ test "any model of four lists agrees with the plain version, however sparse the 
       expect exclusion.reason == :not_identified
       at_one = plain_fit(counts, margins, 1.0).deviance
       expect plain_fit(counts, margins, 40.0).deviance.is_near(at_one, tolerance)
+      aic = tally_of(counts).compare([model]).unidentified[0].aic
+      expect aic.is_near(at_one + 2.0 * F64(1 + margins.size), tolerance)
     }
     :fitted(fit) => {
       at_low = plain_fit(counts, margins, fit.estimate.unseen_low).deviance - fit.deviance
@@ -107,6 +109,8 @@ test "any model of five to ten lists agrees with the plain version" {
       expect exclusion.reason == :not_identified
       flat = plain_fit(counts, terms, each(1.0, 40.0))
       expect flat.allows(lowest.deviance) or lowest.allows(flat.deviance)
+      aic = tally_of(counts).compare([model]).unidentified[0].aic
+      expect lowest.allows(aic - 2.0 * F64(1 + terms.size))
     }
     :fitted(fit) => {
       expect lowest.allows(fit.deviance) and fit.aic == fit.deviance + 2.0 * F64(1 + terms.size)

@@ -113,6 +113,11 @@ test "the interval across models is just wide enough for the close rivals" (coun
   close = report.fits.filter(fit => fit.aic - lowest_aic <= 4.158883).map(fit => fit.estimate)
   across = report.across_models()
   expect across.unseen == close[0].unseen and report.best() == close[0]
+  if report.unidentified.any(rival => rival.aic < lowest_aic - 1e-10 * F64(report.seen)) {
+    expect across.unseen_low == 0.0 and across.unseen_high is none
+    return
+  }
+
   expect across.unseen_low == close.map(estimate => estimate.unseen_low).min()
   expect (across.unseen_high else F64.infinity())
     == close.map(estimate => estimate.unseen_high else F64.infinity()).max()
