@@ -62,3 +62,11 @@ test "empty lists, wherever they're put, change no default rival, estimate or li
     == before.fits.map(fit => (fit.model, fit.estimate))
   expect after.excluded == before.excluded
 }
+
+test "an empty list changes nothing where the likelihood is almost flat" {
+  many = 5000
+  sources = sources_of([0, many, 1, 1, 1, many, many, 1, 1, 0, 0, 0, 1, many, 0, many])
+  padded = each(empty_lists(1) + sources, sources + empty_lists(2))
+  expect unseen.count(padded).compare().fits.map(fit => fit.estimate)
+    == unseen.count(sources).compare().fits.map(fit => fit.estimate)
+}
