@@ -26,9 +26,10 @@ None.
 - The default rivals are those that the lists with keys would have alone. An empty list is still in
   the tally and its pairs, and may be named in my own models.
 - For more than four lists with keys, the default rivals end with the models on a path from
-  independence. Each round adds the pair that gives the lowest AIC, among those that aren't excluded.
-  A tie goes to the first in `tally.pairs()`. The path stops unless that lowers the AIC by more than
-  2 ln(P), for P pairs of lists with keys. It also stops at ten pairs, or if independence is excluded.
+  independence. Each round adds the pair that gives the lowest AIC, among those that aren't
+  excluded. A tie goes to the first in `tally.pairs()`. The path stops unless that lowers the AIC by
+  more than 2 ln(P), for P pairs of lists with keys. It also stops at ten pairs, or if independence
+  is excluded.
 - A model on the path has its pairs in the order of `tally.pairs()`, and is a rival only once.
   Models that were only tried aren't reported, and models that I pass are never added to.
 - A model that the overlaps only give a lower limit is identified. It stays among the fits, with no

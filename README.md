@@ -54,9 +54,9 @@ limit are `none`.
   fit, it runs from 0 with no upper limit, and the printed report names that model. Models that are
   excluded for other reasons widen nothing.
 - Beyond four lists, the search for rivals starts from independence, and adds the best pair for as
-  long as that lowers the AIC by more than 2 ln(P), where P is the number of pairs of lists. It stops
-  at ten pairs. That's a rule of thumb, which can miss a dependence, so if you suspect one, pass your
-  own models.
+  long as that lowers the AIC by more than 2 ln(P), where P is the number of pairs of lists. It
+  stops at ten pairs. That's a rule of thumb, which can miss a dependence, so if you suspect one,
+  pass your own models.
 - When the population is tiny or only about two are missed, a 95% interval may hold the truth only
   89% of the time.
 - Every model assumes a population that doesn't change, keys that match exactly, and no dependence
@@ -86,9 +86,9 @@ Proved, for the calls that return:
   that near ties further down keep their order, is only tested.
 - A model is plausible just when its support, e^(-d/2) for an AIC that's d above the best one's, is
   at least an eighth.
-- The interval across models takes in those of the best model and every plausible one. If a
-  model that's excluded as `not_identified` has an AIC below the best fit's, by more than the margin,
-  the interval runs from 0 with no upper limit. Otherwise each of its limits is one of theirs. Such a
+- The interval across models takes in those of the best model and every plausible one. If a model
+  that's excluded as `not_identified` has an AIC below the best fit's, by more than the margin, the
+  interval runs from 0 with no upper limit. Otherwise each of its limits is one of theirs. Such a
   model's AIC, and which one the report names, are only tested.
 
 No proof says that a number is right, or that any model gets one. These are only tested:

@@ -44,10 +44,9 @@ fn Report.summary(self) -> Text {
 
     rows.push(["Unseen across models", "{@across_models()}"])
     if @better_unidentified() is some(rival) {
-      rows.push([
-        "",
-        "because {rival.model.name()} fits better (AIC {rival.aic.to_fixed(1)}), and allows any count",
-      ])
+      name = rival.model.name()
+      aic = rival.aic.to_fixed(1)
+      rows.push(["", "because {name} fits better (AIC {aic}), and allows any count"])
     }
   }
 
