@@ -16,33 +16,54 @@ None.
 7. Adding an empty list never changes a default estimate or limit.
 8. I'm never given an upper limit across models when a rival that allows any count fits better than
    the best.
+9. Allowing for variation never makes a model's deviance worse. When the best strength is 0, I get
+   the estimate of the same pairs without it.
+10. Rules 1 to 8 hold for models with variation too, and a model without it has the answer that it
+    would have if there were no such thing.
 
 ## Other rules
+- A model may have mild or strong variation, and has none unless I say so. It multiplies each
+  pattern's expected count, the unseen's too, by (c + j)^-s, for a pattern of j lists. c is 10 for
+  mild and 3.5 for strong. The strength s is never negative, for the estimate or for the limits.
+- If every count beyond some point fits best, but smaller ones fit worse, a model has only a lower
+  limit.
+- Variation doesn't count toward the limit of ten linked lists. With more than 60 lists that have
+  keys, a model with variation is excluded for that reason, whatever its pairs.
+- A model with variation that the arithmetic can't settle is excluded as a numerical failure. That
+  mustn't happen in studies of 400 fish over twelve days, whether or not some are shy.
 - A pair that a model repeats, in either order, counts once. A model that's given twice is reported
   twice.
-- A model's name lists its pairs as they were written.
+- A model's name lists its pairs as they were written, and then `mild variation` or
+  `strong variation`.
 - An empty list is allowed. With fewer than two lists that have keys, every model is excluded, and
   the report says only that the population is at least what was seen.
 - The default rivals are those that the lists with keys would have alone. An empty list is still in
   the tally and its pairs, and may be named in my own models.
-- For more than four lists with keys, the default rivals end with the models on a path from
-  independence. Each round adds the pair that gives the lowest AIC, among those that aren't
+- For more than four lists with keys, the rivals without variation end with the models on a path
+  from independence. Each round adds the pair that gives the lowest AIC, among those that aren't
   excluded. A tie goes to the first in `tally.pairs()`. The path stops unless that lowers the AIC by
   more than 2 ln(P), for P pairs of lists with keys. It also stops at ten pairs, or if independence
   is excluded.
 - A model on the path has its pairs in the order of `tally.pairs()`, and is a rival only once.
   Models that were only tried aren't reported, and models that I pass are never added to.
+- For four or more lists with keys, the default rivals end with `mild variation` and
+  `strong variation`, and then the pairs of the best rival so far with each kind. That best is
+  chosen among the rivals without variation, leaving aside the model of every pair. The last two
+  are skipped if it's independence, or if more than 60 lists have keys.
+- The default rivals for sixty lists of 30 keys take at most about 5 seconds.
 - A model that the overlaps only give a lower limit is identified. It stays among the fits, with no
   estimate and no upper limit.
 - If a model that's excluded as `not_identified` has an AIC below the best fit's, and doesn't tie
   with it, the interval across models runs from 0 with no upper limit. The printed report names the
   one with the lowest AIC, or the first given on a tie. Other exclusions widen nothing.
 - AIC is the deviance plus 2 for the intercept, each list and each pair, even a pair that shares no
-  key.
+  key. Variation costs 2 more, even when its strength is 0.
 - AICs tie if they're within 1e-10 for each key seen, which is more than their rounding error.
   Models that tie stay in the order given.
 - Excluded models stay in the order given.
 - A fit's dependences give each pair once, with its lists in the order that they were counted.
 - Estimates and limits aren't rounded to whole numbers. The printed report shows one decimal place.
+- The printed report has `Total across models` straight after `Unseen across models`. Any line that
+  explains a missing upper limit follows both.
 - An estimate is within 1% of the maximum-likelihood answer, even where the likelihood is almost
   flat. One that's under 0.0001 is within a millionth of a key.
