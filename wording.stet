@@ -31,7 +31,7 @@ fn Report.summary(self) -> Text {
   var rows: List<List<Text>> = [
     ["Seen", "{@seen}"],
     ["Unseen", "{best}"],
-    ["Total", figure_text(best.total(), best.total_low(), best.total_high())],
+    ["Total", best.total_text()],
   ]
 
   if @fits.first() is some(fit) {
@@ -42,7 +42,9 @@ fn Report.summary(self) -> Text {
       rows.push(["", "{first} and {second} share {ratio.to_fixed(2)} times what chance would give"])
     }
 
-    rows.push(["Unseen across models", "{@across_models()}"])
+    across = @across_models()
+    rows.push(["Unseen across models", "{across}"])
+    rows.push(["Total across models", across.total_text()])
     if @better_unidentified() is some(rival) {
       name = rival.model.name()
       aic = rival.aic.to_fixed(1)
@@ -69,6 +71,8 @@ fn Report.table_of_fits(self) -> Text {
 
   unicode.format_table(rows, [:left, :left, :right, :right]).trim_end()
 }
+
+fn Estimate.total_text(self) -> Text { figure_text(@total(), @total_low(), @total_high()) }
 
 fn figure_text(value: F64?, low: F64, high: F64?) -> Text {
   middle = value.map(number => number.to_fixed(1)) else "no estimate"

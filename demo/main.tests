@@ -13,6 +13,7 @@ test "the demo prints its report" {
     Best model            Ann*Bo
                           Ann and Bo share 1.78 times what chance would give
     Unseen across models  11.4 (0.1 to 522.8)
+    Total across models   39.4 (28.1 to 550.8)
 
     Model                    Unseen (95% interval)   AIC  Support
     Ann*Bo                   11.4 (2.2 to 37.5)     10.0     1.00  plausible

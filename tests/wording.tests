@@ -8,6 +8,7 @@ test "a report says when there's no upper limit, and names what it excluded" {
     Total                 no estimate (at least 19.5, no upper limit)
     Best model            independent
     Unseen across models  no estimate (at least 10.5, no upper limit)
+    Total across models   no estimate (at least 19.5, no upper limit)
 
     Model        Unseen (90% interval)                        AIC  Support
     independent  no estimate (at least 10.5, no upper limit)  6.0     1.00  plausible
@@ -24,6 +25,14 @@ test "a report with no model left has no table" {
 
     Excluded independent: the overlaps fit any unseen count equally well
     """
+}
+
+test "the line that explains a missing upper limit follows both rows across models" {
+  expect "{tally_of([0, 22, 0, 25, 13, 0, 24, 22]).compare()}".lines()[6..9] == [
+    "Unseen across models  0.0 (at least 0.0, no upper limit)",
+    "Total across models   106.0 (at least 106.0, no upper limit)",
+    "                      because A*B + A*C + B*C fits better (AIC 14.0), and allows any count",
+  ]
 }
 
 expect Reason.too_many_linked.explanation == "its pairs link more than 10 lists together"
