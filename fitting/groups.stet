@@ -22,6 +22,8 @@ pub fn includes(cell: Mask, term: Mask) -> Bool { (cell & term) == term }
 // The number of keys that are on any of the group's lists.
 pub fn Group.found(self) -> Int { @counts[1..].sum() }
 
+pub fn Group.list_count(self) -> Int { @counts.size.trailing_zeros() }
+
 // Returns the number of keys on each list.
 pub fn list_sizes(list_count: Size, counts: Map<List<Bool>, Int>) -> List<Int> {
   var sizes = List.filled(list_count, 0)
@@ -37,13 +39,9 @@ pub fn list_sizes(list_count: Size, counts: Map<List<Bool>, Int>) -> List<Int> {
 // Returns none if a group would have more than max_group_size lists. `sizes` are the `list_sizes`,
 // which save going through the patterns for each list that's in no pair.
 pub fn split(sizes: [Int], links: [(Int, Int)], counts: Map<List<Bool>, Int>) -> List<Group>? {
-  var linked = UnionFind.new()
-  for (first, second) in links { _ = linked.union(first, second) }
-  labels = linked.labels(sizes.size)
-
   seen = counts.values().sum()
   var groups = List<Group>()
-  for _, members in List.filled_by(sizes.size, list => list).group_by(list => labels[list]) {
+  for _, members in members_of(sizes.size, links) {
     if members.size > max_group_size { return none }
     groups.push(match members {
       [list] => Group { counts: [seen - sizes[list], sizes[list]], terms: [1] }
@@ -54,15 +52,25 @@ pub fn split(sizes: [Int], links: [(Int, Int)], counts: Map<List<Bool>, Int>) ->
   groups
 }
 
+// Has the lists of each group, in the order of `split`.
+pub fn members_of(list_count: Size, links: [(Int, Int)]) -> Map<Int, List<Int>> {
+  var linked = UnionFind.new()
+  for (first, second) in links { _ = linked.union(first, second) }
+  labels = linked.labels(list_count)
+  List.filled_by(list_count, list => list).group_by(list => labels[list])
+}
+
 fn table_of(members: [Int], counts: Map<List<Bool>, Int>) -> List<Int> {
   var cells = List.filled(1 << members.size, 0)
-  for pattern, count in counts {
-    var cell = 0
-    for bit, list in members { cell |= Int(pattern[list]) << bit }
-    cells[cell] += count
-  }
-
+  for pattern, count in counts { cells[cell_of(members, pattern)] += count }
   cells
+}
+
+// Returns a bit for each of these lists, which is set if the pattern has the list.
+pub fn cell_of(members: [Int], pattern: [Bool]) -> Mask {
+  var cell = 0
+  for bit, list in members { cell |= Int(pattern[list]) << bit }
+  cell
 }
 
 fn terms_of(members: [Int], links: [(Int, Int)]) -> List<Mask> {

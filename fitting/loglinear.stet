@@ -134,7 +134,7 @@ fn solve(take lower: List<List<F64>>, right: [F64]) -> List<F64> {
 }
 
 // For each set of lists, adds up the cells that are on all of them.
-fn sums_over_supersets(cells: [F64]) -> List<F64> {
+pub fn sums_over_supersets(cells: [F64]) -> List<F64> {
   var sums = copy cells
   for bit in 0..sums.size.trailing_zeros() {
     for cell in 0..sums.size {
@@ -146,7 +146,7 @@ fn sums_over_supersets(cells: [F64]) -> List<F64> {
 }
 
 // For each cell, adds up the steps of the terms that apply to it.
-fn cell_changes(terms: [Mask], step: [F64], cell_count: Size) -> List<F64> {
+pub fn cell_changes(terms: [Mask], step: [F64], cell_count: Size) -> List<F64> {
   var sums = List.filled(cell_count, 0.0)
   for at, term in terms { sums[term] = step[at] }
   for bit in 0..cell_count.trailing_zeros() {
@@ -160,7 +160,7 @@ fn cell_changes(terms: [Mask], step: [F64], cell_count: Size) -> List<F64> {
 
 // Shifts logarithms so that the shares add up to 1. The largest is kept out of the sum, so that a
 // share within 1e-16 of 1 still has an accurate logarithm.
-fn normalized(logs: [F64]) -> List<F64> {
+pub fn normalized(logs: [F64]) -> List<F64> {
   top = logs.find_max_by(log => log) else panic("a table has cells")
   var others = 0.0
   for cell, log in logs {
