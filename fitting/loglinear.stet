@@ -11,11 +11,11 @@ import ./groups { Group, Mask }
 import ./identify
 
 // The search stops when a step would gain less than this for each key.
-const tolerance = 1e-14
+pub const tolerance = 1e-14
 
 // The curvature of each parameter is raised by this fraction. That keeps the equations solvable
 // when parameters that run off to infinity cancel each other.
-const ridge = 1e-13
+pub const ridge = 1e-13
 
 // A fit usually takes under ten steps, but one whose limit has many empty cells can take hundreds.
 const max_steps = 5000
@@ -113,8 +113,9 @@ fn curvature(terms: [Mask], margins: [F64], total: F64) -> List<List<F64>> {
   })
 }
 
-// Solves a positive definite system, given its lower triangle, by Cholesky's method.
-fn solve(take lower: List<List<F64>>, right: [F64]) -> List<F64> {
+// Solves a positive definite system, given its lower triangle, by Cholesky's method. If the last
+// unknown would be below `least_last`, it's held there, and the other equations are solved.
+pub fn solve(take lower: List<List<F64>>, right: [F64], least_last: F64? = none) -> List<F64> {
   var factor = lower, x = copy right
   for i in 0..x.size {
     for j in 0..=i {
@@ -127,6 +128,7 @@ fn solve(take lower: List<List<F64>>, right: [F64]) -> List<F64> {
 
   for i in reverse 0..x.size {
     x[i] /= factor[i][i]
+    if i == x.size - 1 and least_last is some(least) and x[i] < least { x[i] = least }
     for j in 0..i { x[j] -= factor[i][j] * x[i] }
   }
 

@@ -1,0 +1,116 @@
+// Fits a log-linear model with variation, by Newton's method. As without variation, the best fit
+// may only be a limit, so the search ends when the likelihood stops rising.
+
+import math { dot, sum_of_pairs }
+import ./chains { Chain }
+import ./designs { Design }
+import ./groups { Group }
+import ./loglinear { NotConverged, ridge, solve, tolerance }
+
+// A step can take a millisecond, and a fit that needs more than this is seldom getting anywhere.
+const max_steps = 500
+
+// The log likelihood can be out by this fraction of the numbers that are added up to give it.
+const rounding = 1e-15
+
+// `parameters` has one for each term, and then the strength. `observed` has each one's statistic,
+// added up over the keys. Each fit starts from the last one.
+pub type Table {
+  groups: List<Group>,
+  seen: F64,
+  scores: List<F64>,
+  observed: List<F64>,
+  parameters: List<F64>,
+}
+
+pub fn Table.new(design: Design) -> Table {
+  // The strength's statistic is -ln(offset + j). Adding a straight line in j gives the same model,
+  // and this one leaves 0 for the commonest patterns, so that their rounding doesn't hide the rest.
+  scores = List.filled_by(design.list_count() + 1, j => {
+    F64(j) * (1.0 / design.offset).log1p() - (F64(j) / design.offset).log1p()
+  })
+
+  var observed = design.groups.flat_map(group => {
+    margins = loglinear.sums_over_supersets(group.counts.map(count => F64(count)))
+    group.terms.map(term => margins[term])
+  })
+
+  var by_size = List.filled(scores.size, 0)
+  for pattern, count in design.counts { by_size[pattern.count_ones()] += count }
+  observed.push(dot(by_size.map(count => F64(count)), scores))
+  Table {
+    groups: design.groups,
+    seen: F64(by_size.sum()),
+    scores,
+    parameters: List.filled(observed.size, 0.0),
+    observed,
+  }
+}
+
+pub fn Table.strength(self) -> F64 { @parameters[@parameters.size - 1] }
+
+// Fits the table with this many unseen, and returns the log likelihood. With none, it fits just the
+// keys that were seen, which is to let the unseen count be whatever suits the model.
+pub fn Table.fit(edit self, unseen: F64?, most_steps: Int = max_steps) -> F64 fails NotConverged {
+  total = @seen + (unseen else 0.0)
+  var chain = @chain(unseen)
+  for _ in 0..most_steps {
+    Slopes { gradient, curvature, .. } = @slopes(chain, total)
+    step = solve(curvature, gradient, least_last: -@strength())
+    slope = dot(gradient, step)
+    chain = @move(step, slope, chain, unseen)
+    if slope <= tolerance * @seen { return @log_likelihood(chain, total) }
+  }
+
+  fail NotConverged {}
+}
+
+// Halves the step until it gains a fair part of what its slope promises, as far as can be measured.
+fn Table.move(edit self, step: [F64], slope: F64, from: Chain, unseen: F64?) -> Chain
+    fails NotConverged {
+  if not slope.is_finite() { fail NotConverged {} }
+  total = @seen + (unseen else 0.0)
+  start = copy @parameters
+  least = @log_likelihood(from, total) - @error(from, total)
+  var length = 1.0
+  for _ in 0..max_steps {
+    @parameters = List.filled_by(start.size, at => start[at] + length * step[at])
+    chain = @chain(unseen)
+    if @log_likelihood(chain, total) >= least + 0.1 * length * slope { return chain }
+    length /= 2.0
+  }
+
+  fail NotConverged {}
+}
+
+fn Table.chain(self, unseen: F64?) -> Chain {
+  var extras = @scores.map(score => @strength() * score)
+  if unseen is none { extras[0] = -F64.infinity() }
+  Chain(@groups, @parameters[..@parameters.size - 1], extras)
+}
+
+fn Table.log_likelihood(self, chain: Chain, total: F64) -> F64 {
+  dot(@parameters, @observed) - total * chain.log_total
+}
+
+// How far rounding may have moved the log likelihood.
+fn Table.error(self, chain: Chain, total: F64) -> F64 {
+  parts = sum_of_pairs(@parameters, @observed, (parameter, sum) => parameter.abs() * sum)
+  rounding * (parts + total * chain.log_total.abs() + @seen)
+}
+
+// `curvature` is the lower triangle of the negated Hessian of the log likelihood.
+data Slopes { means: List<F64>, gradient: List<F64>, curvature: List<List<F64>> }
+
+fn Table.slopes(self, chain: Chain, total: F64) -> Slopes {
+  chains.Moments { means, products } = chain.moments(@scores)
+  Slopes {
+    gradient: List.filled_by(means.size, at => @observed[at] - total * means[at]),
+    curvature: List.filled_by(means.size, a => {
+      var entries = List.filled_by(a + 1, b => total * (products[a][b] - means[a] * means[b]))
+      entries[a] += ridge * max(total * products[a][a], tolerance)
+      entries
+    }),
+    means,
+  }
+}
