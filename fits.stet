@@ -24,6 +24,7 @@ pub table Reason    | explanation: Str {
   not_identified    | "the overlaps fit any unseen count equally well"
   too_many_linked   | "its pairs link more than {grouping.max_group_size} lists together"
   numerical_failure | "the arithmetic couldn't reach an answer"
+  too_many_lists    | "variation can't be fitted to more than {designs.max_lists} lists with keys"
 }
 
 pub data Exclusion { model: Model, reason: Reason }
@@ -45,22 +46,35 @@ pub fn Tally.fit(self, model: Model, confidence: Confidence = 0.95) -> Outcome f
   }
 
   // A model is only called unidentified, or given a number, if the search has finished and says so.
-  claim if succeeds {
+  claim if succeeds and model.variation is none {
     (result is :excluded(exclusion) and exclusion.reason == :not_identified)
       == (last identify.freedom returned found and @is_flat(found))
   }
 
-  claim if succeeds and result is :fitted(_) {
-    last identify.freedom returned found and not @is_flat(found)
+  claim if succeeds and model.variation is not none {
+    (result is :excluded(exclusion) and exclusion.reason == :not_identified)
+      == (last strength.leeway returned found and @is_flat(found.freedom))
   }
 
-  // AIC charges for the intercept, each list and each distinct pair.
+  claim if succeeds and result is :fitted(_) {
+    if model.variation is none {
+      last identify.freedom returned found and not @is_flat(found)
+    } else {
+      last strength.leeway returned found and not @is_flat(found.freedom)
+    }
+  }
+
+  // AIC charges for the intercept, each list, each distinct pair and any variation.
   claim if succeeds and result is :fitted(fit) {
-    fit.aic == fit.deviance + 2.0 * F64(1 + @names.size + model.links(@names).size)
+    strengths = if model.variation is none { 0 } else { 1 }
+    fit.aic == fit.deviance + 2.0 * F64(1 + @names.size + model.links(@names).size + strengths)
   }
 
   links = model.links(@names)
-  solution = @solve(links, confidence) catch reason {
+  solution = match model.variation {
+    none => @solve(links, confidence)
+    some(kind) => @solve_varied(links, kind, confidence)
+  } catch reason {
     return :excluded(Exclusion { model, reason })
   }
 
@@ -70,7 +84,7 @@ pub fn Tally.fit(self, model: Model, confidence: Confidence = 0.95) -> Outcome f
     model,
     estimate,
     deviance,
-    aic: @aic(deviance, links),
+    aic: @aic(deviance, links, model.variation),
     dependences: links.map(((a, b)) => Dependence {
       pair: (@names[a], @names[b]),
       ratio: @overlap_ratio(a, b, estimate),
@@ -78,8 +92,8 @@ pub fn Tally.fit(self, model: Model, confidence: Confidence = 0.95) -> Outcome f
   })
 }
 
-fn Tally.aic(self, deviance: F64, links: [(Int, Int)]) -> F64 {
-  deviance + 2.0 * F64(1 + @names.size + links.size)
+fn Tally.aic(self, deviance: F64, links: [(Int, Int)], variation: Variation?) -> F64 {
+  deviance + 2.0 * F64(1 + @names.size + links.size + Int(variation is not none))
 }
 
 // Works out the AIC of a model that `fit` has excluded as `not_identified`.
@@ -92,8 +106,14 @@ fn Tally.unidentified(self, model: Model) -> Unidentified fails BadPair {
 
   // If this fit fails, the model might match the counts exactly. Assuming so can only widen the
   // interval across models, where leaving it out could give a limit that the lists don't support.
-  deviance = profile.flat_deviance(groups, @counts.values()) catch _ { 0.0 }
-  Unidentified { model, aic: @aic(deviance, links) }
+  deviance = match model.variation {
+    none => profile.flat_deviance(groups, @counts.values())
+    some(kind) => profile.varied_flat_deviance(@design(links, kind))
+  } catch _ {
+    0.0
+  }
+
+  Unidentified { model, aic: @aic(deviance, links, model.variation) }
 }
 
 fn Tally.solve(self, links: [(Int, Int)], confidence: Confidence) -> profile.Solution fails Reason {
@@ -116,6 +136,32 @@ fn Tally.solve_groups(self, groups: [grouping.Group], confidence: Confidence) ->
   profile.solve(groups, @counts.values(), freedom, profile.cutoff_for(confidence)) catch _ {
     fail :numerical_failure
   }
+}
+
+fn Tally.solve_varied(
+  self,
+  links: [(Int, Int)],
+  kind: Variation,
+  confidence: Confidence,
+) -> profile.Solution fails Reason {
+  if @lists_with_keys().size > designs.max_lists { fail :too_many_lists }
+  groups = grouping.split(@sizes, links, @counts) else fail :too_many_linked
+  design = @design(links, kind)
+  var leeway = strength.leeway(design) catch _ { fail :numerical_failure }
+
+  // As in `solve_groups`, this is only said again for the proof.
+  if not @has_overlap() { leeway.freedom.can_grow = true }
+  if leeway.freedom.can_grow and leeway.freedom.can_vanish { fail :not_identified }
+
+  plain = @solve_groups(groups, confidence) catch _ { fail :numerical_failure }
+  profile.solve_varied(design, leeway, plain, profile.cutoff_for(confidence)) catch _ {
+    fail :numerical_failure
+  }
+}
+
+// The links mustn't join too many lists.
+fn Tally.design(self, links: [(Int, Int)], kind: Variation) -> designs.Design {
+  designs.lay_out(@sizes, links, @counts, kind.offset) else panic("they were split already")
 }
 
 // Every unseen count fits equally well.

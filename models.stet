@@ -6,13 +6,22 @@ part of unseen
 pub type Pair = (Text, Text)
 
 // A log-linear model. Each list finds its own share of the population, and the two lists of each
-// pair may attract or avoid each other. With no pairs, all the lists are independent.
-pub data Model { pairs: List<Pair> = [] }
+// pair may attract or avoid each other. With no pairs and no variation, all the lists are
+// independent.
+pub data Model { pairs: List<Pair> = [], variation: Variation? = none }
 
-// Returns a name such as "independent" or "Ann*Bo + Bo*Cy".
+// Allows for members that are harder to find than others. The expected count of a pattern of j
+// lists is multiplied by (offset + j)^-s, for a strength s that's fitted, and is never negative.
+pub table Variation | offset: F64 {
+  mild              | 10.0
+  strong            | 3.5
+}
+
+// Returns a name such as "independent", "Ann*Bo + Bo*Cy" or "Ann*Bo + mild variation".
 pub fn Model.name(self) -> Text {
-  if @pairs.is_empty() { return "independent" }
-  @pairs.map(((first, second)) => "{first}*{second}").join(" + ")
+  var terms = @pairs.map(((first, second)) => "{first}*{second}")
+  if @variation is some(kind) { terms.push("{kind.name} variation") }
+  if terms.is_empty() { "independent" } else { terms.join(" + ") }
 }
 
 pub type BadPair = unknown_list(Text) | same_list(Text)
@@ -97,7 +106,7 @@ const max_lists_for_every_model = 4
 // at once, and then the models that a search finds by adding one pair at a time. Empty lists are
 // left out, so that they can't change the answer.
 pub fn Tally.rivals(self) -> List<Model> {
-  lists = List.filled_by(@names.size, list => list).filter(list => @sizes[list] > 0)
+  lists = @lists_with_keys()
   links = pairs_of(lists)
   pairs = @named(links)
   if lists.size <= max_lists_for_every_model { return models_from(pairs) }
@@ -106,6 +115,10 @@ pub fn Tally.rivals(self) -> List<Model> {
   if lists.size <= grouping.max_group_size { models.push(Model { pairs }) }
   for step in @path(links) { models.push_unique(Model { pairs: @named(step) }) }
   models
+}
+
+fn Tally.lists_with_keys(self) -> List<Int> {
+  List.filled_by(@names.size, list => list).filter(list => @sizes[list] > 0)
 }
 
 fn Tally.named(self, links: [(Int, Int)]) -> List<Pair> {

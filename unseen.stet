@@ -5,6 +5,8 @@ pub module
 part tally, models, path, estimates, fits, ranking, reports, wording
 
 import unicode
+import ./fitting/designs
 import ./fitting/groups as grouping
 import ./fitting/identify
 import ./fitting/profile
+import ./fitting/strength

@@ -5,10 +5,15 @@
 // Hook, "Goodness-of-fit based confidence intervals for estimates of the size of a closed
 // population", 1984).
 
+part variation
+
+import ./designs { Design }
 import ./groups { Group }
 import ./identify { Freedom }
 import ./loglinear { NotConverged, Table }
 import ./search { crossing }
+import ./strength { Leeway }
+import ./varied
 
 // `unseen` and `high` are none if the fit goes on improving as the unseen count grows.
 pub data Solution { unseen: F64?, low: F64, high: F64?, deviance: F64 }
@@ -25,19 +30,40 @@ pub fn solve(groups: [Group], counts: [Int], freedom: Freedom, cutoff: F64) -> S
   }
 
   var profile = Profile(groups, counts)
-  if freedom.can_grow {
-    deviance = finite(profile.deviance_at_infinity())
-    low = crossing(0.0, F64.infinity(), count => deviance + cutoff - profile.deviance(count))
+  unseen: F64? = if freedom.can_grow {
+    none
+  } else if freedom.can_vanish {
+    0.0
+  } else {
+    profile.estimate()
+  }
+
+  deviance = if unseen is some(count) {
+    profile.deviance(count)
+  } else {
+    profile.deviance_at_infinity()
+  }
+
+  with_limits(unseen, finite(deviance), cutoff, count => profile.deviance(count))
+}
+
+// Finds the counts on each side of the estimate at which the deviance has risen by the cutoff.
+fn with_limits(
+  estimate: F64?,
+  deviance: F64,
+  cutoff: F64,
+  deviance_at: fn(F64) -> F64 fails NotConverged,
+) -> Solution fails NotConverged {
+  unseen = estimate else {
+    low = crossing(0.0, F64.infinity(), count => deviance + cutoff - deviance_at(count))
     return Solution { unseen: none, low, high: none, deviance }
   }
 
-  unseen = if freedom.can_vanish { 0.0 } else { profile.estimate() }
-  deviance = finite(profile.deviance(unseen))
-  high = crossing(unseen, F64.infinity(), count => profile.deviance(count) - deviance - cutoff)
+  high = crossing(unseen, F64.infinity(), count => deviance_at(count) - deviance - cutoff)
 
   // The estimate is in its own interval, even if the cutoff is smaller than the rounding error.
   low = crossing(0.0, unseen, count => {
-    if count == unseen { cutoff } else { deviance + cutoff - profile.deviance(count) }
+    if count == unseen { cutoff } else { deviance + cutoff - deviance_at(count) }
   })
 
   Solution { unseen, low, high, deviance }
@@ -81,7 +107,7 @@ fn Profile.new(groups: [Group], counts: [Int]) -> Profile {
       table: Table(group),
     }),
     seen: F64(counts.sum()),
-    exact_fit: counts.sum(count => times_log(F64(count))),
+    exact_fit: exact_fit_of(counts),
   }
 }
 
@@ -145,8 +171,13 @@ fn Profile.precise_surplus(edit self, unseen: F64, fits_any: [Bool]) -> F64 fail
 }
 
 fn Profile.deviance(edit self, unseen: F64) -> F64 fails NotConverged {
-  unseen_part = if unseen == 0.0 { 0.0 } else { -unseen * (@seen / unseen).log1p() }
-  2.0 * (@exact_fit - @seen * (@seen + unseen).ln() + unseen_part - @fit(unseen))
+  2.0 * (best_possible(@exact_fit, @seen, unseen) - @fit(unseen))
+}
+
+// The log likelihood of a model that matches the table exactly, when this many are unseen.
+fn best_possible(exact_fit: F64, seen: F64, unseen: F64) -> F64 {
+  unseen_part = if unseen == 0.0 { 0.0 } else { -unseen * (seen / unseen).log1p() }
+  exact_fit - seen * (seen + unseen).ln() + unseen_part
 }
 
 // The limit of the deviance for a model that can grow. No key is then in two groups, so each group
@@ -160,6 +191,8 @@ fn Profile.deviance_at_infinity(self) -> F64 fails NotConverged {
 
   2.0 * (@exact_fit - log_likelihood)
 }
+
+fn exact_fit_of(counts: [Int]) -> F64 { counts.sum(count => times_log(F64(count))) }
 
 fn times_log(x: F64) -> F64 {
   if x == 0.0 { 0.0 } else { x * x.ln() }

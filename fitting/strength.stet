@@ -1,5 +1,5 @@
 // Decides what the overlaps leave free when a model has variation. identify.stet covers the
-// directions that leave the strength alone, and this looks for those that change it.
+// directions that leave the strength alone, and this adds those that change it.
 //
 // It's the same kind of search, but there can be too many cells to list. So a direction is written
 // as the change to each parameter, and a cell is only looked at once it's the one that's raised
@@ -11,25 +11,27 @@ import ./groups { Group, Mask, includes }
 import ./identify { Freedom }
 import ./loglinear { NotConverged }
 
-// `freedom` is what the unseen count can do as the strength rises. If the strength `can_fall` from
-// any value at no cost, then 0 is as good as any.
+// `freedom` is what the unseen count can do, with the strength rising or left alone. If the
+// strength `can_fall` at no cost, then 0 is as good as any.
 pub data Leeway { freedom: Freedom, can_fall: Bool }
 
 // A search usually takes a few steps for each parameter.
 const max_steps = 10_000
 
 pub fn leeway(design: Design, most_steps: Int = max_steps) -> Leeway fails NotConverged {
+  plain = identify.freedom(design.groups, design.counts.values().sum()) catch _ {
+    fail NotConverged {}
+  }
+
   var search = Search(design)
   for pattern, _ in design.counts {
-    if not search.pin(pattern) {
-      return Leeway { freedom: Freedom { can_grow: false, can_vanish: false }, can_fall: false }
-    }
+    if not search.pin(pattern) { return Leeway { freedom: plain, can_fall: false } }
   }
 
   Leeway {
     freedom: Freedom {
-      can_grow: search.can_reach(:grow, most_steps),
-      can_vanish: search.can_reach(:vanish, most_steps),
+      can_grow: plain.can_grow or search.can_reach(:grow, most_steps),
+      can_vanish: plain.can_vanish or search.can_reach(:vanish, most_steps),
     },
     can_fall: search.can_reach(:fall, most_steps),
   }

@@ -65,6 +65,31 @@ pub fn Table.fit(edit self, unseen: F64?, most_steps: Int = max_steps) -> F64 fa
   fail NotConverged {}
 }
 
+// The slopes can be out by about 1e-13 for each key seen, so one above this is real.
+const least_sure_slope = 1e-10
+
+// After `fit(none)`, says whether the strength is 0 and would clearly fit worse if it rose.
+pub fn Table.is_held_at_zero(self) -> Bool {
+  last = @parameters.size - 1
+  @strength() == 0.0
+    and @slopes(@chain(none), @seen).gradient[last]
+      < -least_sure_slope * @seen * @scores[@scores.size - 1]
+}
+
+// After `fit(none)`, returns the unseen count that the fit expects. An error in the slopes moves
+// its logarithm by about that error times its variance, so it fails if the likelihood is too flat.
+pub fn Table.expected_unseen(self) -> F64 fails NotConverged {
+  chain = @chain(none)
+  Slopes { means, curvature, .. } = @slopes(chain, @seen)
+  variance = dot(means, solve(curvature, means))
+  count = (@seen.ln() - chain.log_total).exp()
+  if not (least_sure_slope * @seen * variance <= 1.0 and count >= 0.0 and count.is_finite()) {
+    fail NotConverged {}
+  }
+
+  count
+}
+
 // Halves the step until it gains a fair part of what its slope promises, as far as can be measured.
 fn Table.move(edit self, step: [F64], slope: F64, from: Chain, unseen: F64?) -> Chain
     fails NotConverged {

@@ -1,4 +1,4 @@
-import unseen { Fit, Model, Source, Tally }
+import unseen { Fit, Model, Source, Tally, Variation }
 
 pub const letters: List<Text> = ["A", "B", "C", "D", "E", "F", "G", "H", "I", "J"]
 
@@ -40,6 +40,8 @@ pub fn paired_counts(list_count: Size, pair_count: Size) -> List<Int> {
 pub fn model_of(pairs: Str) -> Model {
   Model { pairs: pairs.words().map(word => (copy word[..1], copy word[1..])) }
 }
+
+pub fn varied(pairs: Str, kind: Variation) -> Model { Model { ..model_of(pairs), variation: kind } }
 
 pub fn fit_of(tally: Tally, model: Model) -> Fit {
   :fitted(fit) = tally.fit(model) else panic("{model.name()} was excluded")
