@@ -52,7 +52,7 @@ data Direction { steps: List<Integer>, strength: Integer, cost: Integer }
 data Lever { direction: Direction, is_holding: Bool = false }
 
 // `terms` ends with the intercept. `scores` has what a unit of strength does to each size of cell.
-// Each direction is a whole multiple of `1 / scale`.
+// Each direction is a whole multiple of `1 / scale`. `pinned` has the cells that used up a lever.
 type Search {
   groups: List<Group>,
   terms: List<Mask>,
@@ -60,6 +60,7 @@ type Search {
   direction: Direction,
   levers: List<Lever>,
   scale: Integer,
+  pinned: List<Mask> = [],
 }
 
 const zero = Integer.from_int(0)
@@ -114,12 +115,39 @@ fn Search.pin(edit self, cell: Mask) -> Bool {
   changes = @levers.map(lever => @change(lever.direction, cell))
   chosen = changes.find_where(change => not change.is_zero()) else return excess.is_zero()
   _ = @pivot(chosen, changes, excess)
+  @pinned.push(cell)
   true
 }
+
+// A quick way to rule a goal out, where the search would take thousands of steps.
+//
+// If two occupied cells trade their parts in one group, only the strength can change the sum of
+// what a direction does to them. Scores are convex, so a rising strength adds to that sum if the
+// trade moves their sizes apart, and a falling one does if it brings them closer. Then one of the
+// new cells is raised, which only cell 0 may be.
+fn Search.has_trade_against(self, goal: Goal) -> Bool {
+  var earlier_lists = 0
+  for group in @groups {
+    own = (group.counts.size - 1) << earlier_lists
+    earlier_lists += group.list_count()
+    for at, a in @pinned {
+      for b in @pinned[..at] {
+        traded = (a ^ b) & own
+        if a == traded or b == traded { continue }
+        if (size_gap(a ^ traded, b ^ traded) - size_gap(a, b)) * goal.strength > 0 { return true }
+      }
+    }
+  }
+
+  false
+}
+
+fn size_gap(a: Mask, b: Mask) -> Int { (Int(a.count_ones()) - Int(b.count_ones())).abs() }
 
 // Whether adding levers can make the direction meet the goal. This is the dual simplex method. Each
 // step adds to the direction's cost, which keeps it from going round in a circle.
 fn Search.can_reach(self, goal: Goal, most_steps: Int) -> Bool fails NotConverged {
+  if @has_trade_against(goal) { return false }
   var search = copy self
   search.direction = @direction.times(goal.strength)
   for step in 0..most_steps {

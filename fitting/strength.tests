@@ -43,6 +43,13 @@ test "sixty lists are settled, whether their keys are on few, many or all of the
     == Freedom { can_grow: false, can_vanish: false }
 }
 
+test "patterns that rule a change of strength out by trading a list need no search" {
+  var rng = random.new(1)
+  masks = List.filled_by(5, _ => rng.below(1 << 60) | rng.below(1 << 60))
+  found = leeway(design_of(60, [], masks, 10.0), most_steps: 0)
+  expect not found.freedom.can_grow and not found.can_fall
+}
+
 test "logarithms that truly add up to the same are exactly equal" {
   expect whole_log(24).add(whole_log(30)) == whole_log(20).add(whole_log(36))
   expect whole_log(127).to_float() == 127.0.ln().ldexp(52)

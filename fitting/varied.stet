@@ -53,13 +53,15 @@ pub fn Table.strength(self) -> F64 { @parameters[@parameters.size - 1] }
 // keys that were seen, which is to let the unseen count be whatever suits the model.
 pub fn Table.fit(edit self, unseen: F64?, most_steps: Int = max_steps) -> F64 fails NotConverged {
   total = @seen + (unseen else 0.0)
-  var chain = @chain(unseen)
+  var chain = @chain(unseen), last_slope = F64.infinity()
   for _ in 0..most_steps {
     Slopes { gradient, curvature, .. } = @slopes(chain, total)
     step = solve(curvature, gradient, least_last: -@strength())
     slope = dot(gradient, step)
     chain = @move(step, slope, chain, unseen)
     if slope <= tolerance * @seen { return @log_likelihood(chain, total) }
+    if slope > 0.5 * last_slope { chain = @stretch(step, slope, chain, unseen) }
+    last_slope = slope
   }
 
   fail NotConverged {}
@@ -106,6 +108,27 @@ fn Table.move(edit self, step: [F64], slope: F64, from: Chain, unseen: F64?) -> 
   }
 
   fail NotConverged {}
+}
+
+// Goes on along a step, twice as far each time, while the likelihood rises almost as steeply. On
+// the way to an infinite strength, the curvature can be far below the ridge, so steps fall short.
+fn Table.stretch(edit self, step: [F64], slope: F64, take from: Chain, unseen: F64?) -> Chain {
+  total = @seen + (unseen else 0.0)
+  var reached = from, length = 1.0
+  for _ in 0..max_steps {
+    start = copy @parameters
+    @parameters = List.filled_by(start.size, at => start[at] + length * step[at])
+    chain = @chain(unseen)
+    if not (@strength() >= 0.0 and dot(@slopes(chain, total).gradient, step) > 0.25 * slope) {
+      @parameters = start
+      break
+    }
+
+    reached = chain
+    length *= 2.0
+  }
+
+  reached
 }
 
 fn Table.chain(self, unseen: F64?) -> Chain {

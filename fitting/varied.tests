@@ -44,6 +44,17 @@ test "a fit that's only a limit is still reached" {
   expect table.fit(none).is_near(exact_fit(cells), 1e-10)
 }
 
+test "a limit is reached even when the curvature on the way is far below the ridge" {
+  var counts = Map<List<Bool>, Int>()
+  for (mask, count) in [(1, 3), (4, 1), (15, 1), (127, 8), (511, 3), (32_767, 9)] {
+    counts[List.filled_by(15, list => grouping.includes(mask, 1 << list))] = count
+  }
+
+  sizes = grouping.list_sizes(15, counts)
+  var table = Table(designs.lay_out(sizes, [], counts, 10.0) else panic("it has no pairs"))
+  expect table.fit(none).is_near(exact_fit(counts.values()), 1e-9)
+}
+
 test "a fit that runs out of steps fails, and doesn't pass for converged" {
   var table = table_of([0, 10, 20, 30, 40, 50, 60, 70], [], 10.0)
   expect table.fit(900.0, most_steps: 2) fails NotConverged {}
