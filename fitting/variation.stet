@@ -5,6 +5,9 @@ part of profile
 // A strength below this can't be told from 0, and moves the estimate by about as little.
 const least_strength = 1e-9
 
+// A deviance is right to within this for each key seen.
+const most_rounding = 1e-10
+
 // `plain` is the solution for the same pairs without variation, which is the answer if the best
 // strength is 0. The limits are still found anew, since other counts may fit better with more.
 pub fn solve_varied(design: Design, leeway: Leeway, plain: Solution, cutoff: F64) -> Solution
@@ -30,6 +33,10 @@ fn best_of(design: Design, freedom: Freedom, plain: Best) -> Best fails NotConve
   if table.is_held_at_zero() { return plain }
 
   // A strength of 0 is one of the choices, so only rounding can put this fit behind the plain one.
+  if fitted > plain.deviance + most_rounding * F64(design.counts.values().sum()) {
+    fail NotConverged {}
+  }
+
   deviance = min(fitted, plain.deviance)
   if freedom.can_grow { return Best { unseen: none, deviance } }
   if freedom.can_vanish { return Best { unseen: 0.0, deviance } }

@@ -3,6 +3,7 @@
 // looks for the opposite: a reason why there can't be one (Farkas's lemma).
 
 import random
+import unseen { Variation }
 import ./helpers { tally_of }
 import ./studies { Study, sparse_study }
 
@@ -36,12 +37,25 @@ fn plain_verdict_of(study: Study) -> Verdict {
 fn is_held(study: Study, sign: Int) -> Bool {
   var vectors = List<List<i128>>()
   for cell in 1..study.counts.size {
-    row = [i128(sign)][..] + study.terms.map(term => i128(Int((cell & term) == term)))
+    var row = [i128(sign)][..] + study.terms.map(term => i128(Int((cell & term) == term)))
+    if study.model.variation is some(kind) { row.push(score(kind, cell.count_ones())) }
     vectors.push(row)
     if study.counts[cell] > 0 { vectors.push(row.map(entry => -entry)) }
   }
 
+  // Nothing keeps the strength from rising, so it counts like an empty cell.
+  if study.model.variation is not none {
+    vectors.push(List.filled(1 + study.terms.size, i128(0)) + [-1])
+  }
+
   can_sum_to_first_axis(vectors)
+}
+
+// What a unit of strength does to a cell of j lists, beside cell 0. Nine digits are enough for up
+// to seven lists, since no two products of their numbers are equal by coincidence.
+fn score(kind: Variation, j: Int) -> i128 {
+  c = if kind == :mild { 10.0 } else { 3.5 }
+  (1e9 * (c / (c + F64(j))).ln()).to_int() else panic("it's small")
 }
 
 // Whether (1, 0, 0, …) is a sum of the vectors, with weights that aren't negative. This is the
@@ -93,6 +107,22 @@ test "models of up to ten lists are excluded, or left without a limit, as the pl
   for seed in 0..40 {
     var rng = random.stream(list_count, seed)
     study = sparse_study(edit rng, list_count)
+    verdict = verdict_of(study)
+    expect (seed, verdict) == (seed, plain_verdict_of(study))
+    verdicts.add(verdict)
+  }
+
+  expect verdicts == Set.of(Verdict.all)
+}
+
+test "models with variation are excluded, or left without a limit, as the plain version says" {
+  set_time_limit(120s)
+  (list_count, kind) = (each(3..=7), each(Variation.all))
+  var verdicts = Set<Verdict>()
+  for seed in 0..150 {
+    var rng = random.stream(list_count, seed)
+    var study = sparse_study(edit rng, list_count)
+    study.model.variation = kind
     verdict = verdict_of(study)
     expect (seed, verdict) == (seed, plain_verdict_of(study))
     verdicts.add(verdict)

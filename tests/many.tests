@@ -1,7 +1,7 @@
 // Studies of more lists than a whole table could hold, such as a catch on each day of a season.
 
 import random
-import unseen { Model, Source }
+import unseen { Model, Source, Variation }
 import ./helpers { fit_of, is_about }
 
 // Each list has `size` draws from the population.
@@ -71,6 +71,61 @@ test "lists of equal size that don't overlap each count toward the lower limit" 
   apart = sources.sum(source => log_likelihood([source], keys, low))
   expect is_about(fit.deviance, 0.0)
   expect is_about(2.0 * (log_likelihood(sources, keys, low) - apart), 3.841458820694)
+}
+
+// With `counts[j]` keys on j lists, and every list as long as the others, a model of no pairs only
+// has to fit those counts. Returns its deviance with this many unseen, give or take a constant.
+fn even_deviance(counts: [Int], unseen_count: F64, c: F64) -> F64 {
+  table = [unseen_count][..] + counts[1..].map(count => F64(count))
+  sizes = List.filled_by(table.size, j => j)
+  log_ways = sizes.map(
+    j => F64(table.size).ln_gamma() - F64(j + 1).ln_gamma() - F64(table.size - j).ln_gamma()
+  )
+  lowest(0.0, 100.0, strength => lowest(-9.0, 9.0, log_odds => {
+    logs = sizes.map(j => F64(j) * log_odds - strength * (c + F64(j)).ln())
+    log_total = sizes.sum(j => (log_ways[j] + logs[j]).exp()).ln() - table.sum().ln()
+    2.0 * (unseen_count * unseen_count.ln() - sizes.sum(j => table[j] * (logs[j] - log_total)))
+  }))
+}
+
+// The least value of a convex function.
+fn lowest(from: F64, to: F64, f: fn(F64) -> F64) -> F64 {
+  var low = from, high = to
+  for _ in 0..50 {
+    third = (high - low) / 3.0
+    if f(low + third) < f(high - third) { high -= third } else { low += third }
+  }
+
+  f(low)
+}
+
+test "up to sixty lists of equal length agree with the formula for variation" {
+  (list_count, kind) = each((11, Variation.mild), (30, :strong), (60, :mild), (60, :strong))
+
+  // For each j, there are this many keys on each run of j lists, which may wrap around.
+  runs = [0, 9, 4, 2, 1, 0, 1]
+  tally = unseen.count(List.filled_by(list_count, list => Source {
+    name: "{list}",
+    keys: List.filled_by(runs.size, j => j).flat_map(j => {
+      List.filled_by(j * runs[j], at => (j, at / j, (list + at % j) % list_count))
+    }),
+  }))
+
+  counts = List.filled_by(list_count + 1, j => list_count * (runs.get(j) else 0))
+  estimate = fit_of(tally, Model { variation: kind }).estimate
+  count = estimate.unseen else panic("the lists overlap")
+  high = estimate.unseen_high else panic("the lists overlap")
+  [at_count, below, above, at_low, at_high] = [
+    count,
+    0.999 * count,
+    1.001 * count,
+    estimate.unseen_low,
+    high,
+  ].map(tried => even_deviance(counts, tried, kind.offset)) else panic("five counts")
+
+  expect tally.seen == counts.sum() and at_count < min(below, above)
+  expect (at_low - at_count).is_near(3.841459, 1e-5)
+    and (at_high - at_count).is_near(3.841459, 1e-5)
 }
 
 // The next three are well within a test's limit if the work is in proportion, and far over it if

@@ -1,8 +1,8 @@
 // Compares the package with a plain version: iterative proportional fitting of the whole table.
 
 import random
-import unseen { Model }
-import ./helpers { letters, tally_of }
+import unseen { Model, Variation }
+import ./helpers { fit_of, letters, tally_of }
 import ./studies { Study, sparse_study }
 
 // Where the best fit is only a limit, the plain version's error falls as 1 / sweeps. So what's left
@@ -12,9 +12,17 @@ data PlainFit { deviance: F64, unseen: F64, drift: F64 }
 const sweeps = 1000
 
 // Fits the table that has `unseen_count` keys in cell 0, by scaling it to each margin in turn. With
-// none, it fits just the other cells, which gives the lowest deviance of any unseen count.
-fn plain_fit(counts: [Int], margins: [Int], unseen_count: F64?) -> PlainFit {
-  var table = counts.map(count => F64(count)), expected = counts.map(_ => 1.0)
+// none, it fits just the other cells, which gives the lowest deviance of any unseen count. Scaling
+// keeps the factor of (c + j)^-strength that a cell of j lists starts with.
+fn plain_fit(
+  counts: [Int],
+  margins: [Int],
+  unseen_count: F64?,
+  c: F64 = 1.0,
+  strength: F64 = 0.0,
+) -> PlainFit {
+  var table = counts.map(count => F64(count))
+  var expected = List.filled_by(counts.size, cell => (c + F64(cell.count_ones())).pow(-strength))
   table[0] = unseen_count else 0.0
   if unseen_count is none { expected[0] = 0.0 }
 
@@ -124,4 +132,65 @@ test "any model of five to ten lists agrees with the plain version" {
       }
     }
   }
+}
+
+// Tries strengths from 0 to 200, by a golden-section search. Returns the best one and its fit.
+fn plain_varied_fit(
+  counts: [Int],
+  margins: [Int],
+  unseen_count: F64?,
+  kind: Variation,
+) -> (F64, PlainFit) {
+  c = if kind == :mild { 10.0 } else { 3.5 }
+  fraction = (5.0.sqrt() - 1.0) / 2.0
+  var far = 200.0, near = 0.0, best = (1.0 - fraction) * far
+  var fit = plain_fit(counts, margins, unseen_count, c, best)
+  for _ in 0..35 {
+    tried = near + fraction * (far - near)
+    other = plain_fit(counts, margins, unseen_count, c, tried)
+    if other.deviance < fit.deviance {
+      (near, best, fit) = (best, tried, other)
+    } else {
+      (near, far) = (tried, near)
+    }
+  }
+
+  (best, fit)
+}
+
+test "models with variation agree with the plain version" {
+  set_time_limit(120s)
+  (list_count, kind) = (each(4..=6), each(Variation.all))
+  var strengths = List<F64>()
+  for seed in 0..8 {
+    var rng = random.stream(list_count, seed)
+    bend = 0.4 * rng.float() - 0.15
+    counts = List.filled_by(1 << list_count, cell => {
+      mean = 8.0 * (bend * (F64(cell.count_ones()) - 3.0).powi(2)).exp()
+      if cell == 0 { 0 } else { 1 + (mean * rng.float()).to_int_clamped() }
+    })
+
+    all_pairs = tally_of(counts).pairs()
+    model = Model { pairs: rng.sample(all_pairs, rng.below(4)), variation: kind }
+    margins = List.filled_by(list_count, list => 1 << list)
+      + model.pairs.map(((a, b)) => (1 << (a[0] - 'A')) | (1 << (b[0] - 'A')))
+
+    fit = fit_of(tally_of(counts), model)
+    count = fit.estimate.unseen else panic("no cell is empty")
+    (strength, plain) = plain_varied_fit(counts, margins, count, kind)
+    expect plain.allows(fit.deviance) and plain.unseen.is_near(count, 1e-4 * count)
+    expect fit.aic == fit.deviance + 2.0 * F64(2 + margins.size)
+    at_high = plain_varied_fit(counts, margins, fit.estimate.unseen_high, kind).1
+    at_low = plain_varied_fit(counts, margins, fit.estimate.unseen_low, kind).1
+    expect at_high.allows(fit.deviance + cutoff)
+    expect at_low.allows(fit.deviance + cutoff)
+      or (fit.estimate.unseen_low == 0.0 and at_low.deviance < fit.deviance + cutoff)
+
+    // The best strength is 0 just when the estimate is that of the same pairs without variation.
+    without = fit_of(tally_of(counts), Model { pairs: model.pairs })
+    expect (strength < 1e-4) == (fit.estimate.unseen == without.estimate.unseen)
+    strengths.push(strength)
+  }
+
+  expect strengths.any(strength => strength < 1e-4) and strengths.any(strength => strength > 1.0)
 }

@@ -1,7 +1,7 @@
 // Tables that are hard on the arithmetic, because they have far more parameters than patterns.
 
 import random
-import unseen { Fit, Model }
+import unseen { Fit, Model, Variation }
 import ./helpers { fit_of, tally_of }
 
 // Fits every pair of ten lists, to one key for each of these masks.
@@ -35,4 +35,27 @@ test "no sparse or lopsided table defeats the arithmetic" (seed: u32) {
   pairs = tally.pairs()
   outcome = tally.fit(Model { pairs: rng.sample(pairs, rng.below(pairs.size + 1)) })
   if outcome is :excluded(exclusion) { expect exclusion.reason == :not_identified }
+}
+
+test "variation never fits a sparse table worse, and doesn't defeat the arithmetic" (
+  seed: u32,
+  kind: Variation,
+) {
+  var rng = random.new(seed)
+  density = rng.float().powi(2)
+  tally = tally_of(List.filled_by(1 << rng.between(2, 5), mask => {
+    if mask > 0 and rng.chance(density) { rng.between(1, 9) } else { 0 }
+  }))
+
+  pairs = rng.sample(tally.pairs(), rng.below(tally.pairs().size + 1))
+  match tally.fit(Model { pairs, variation: kind }) {
+    :excluded(exclusion) => expect exclusion.reason == :not_identified
+    :fitted(fit) => {
+      without = fit_of(tally, Model { pairs })
+      expect fit.deviance <= without.deviance
+      if fit.deviance == without.deviance and fit.estimate.unseen is some(count) {
+        expect without.estimate.unseen is some(plain) and count.is_near(plain, 1e-6 * plain)
+      }
+    }
+  }
 }
