@@ -94,26 +94,31 @@ fn pair_masks(list_count: Size) -> List<Int> {
   List.filled_by(1 << list_count, mask => mask).filter(mask => mask.count_ones() == 2)
 }
 
+// Returns a table's cells, and the masks of most of its pairs.
+fn lopsided_study(edit rng: random.Rng) -> (List<Int>, List<Int>) {
+  list_count = rng.between(4, 5)
+  many = 10.pow(rng.between(3, 8))
+  (empty, full) = (0.5 * rng.float(), 0.2 + 0.4 * rng.float())
+  cells = List.filled_by(1 << list_count, cell => {
+    if cell == 0 or rng.chance(empty) {
+      0
+    } else if rng.chance(full) {
+      rng.between(many, 2 * many)
+    } else {
+      1
+    }
+  })
+
+  (cells, pair_masks(list_count).filter(_ => rng.chance(0.95)))
+}
+
 // Only about one such table in a hundred has an almost flat likelihood. So half of the runs keep
 // drawing until the estimate is over 0.01, and its upper limit is a million times as much.
 test "however lopsided the table, an estimate is within 1% of the right answer" {
   var rng = random.new(each(0..40))
   wants_flat = each(true, false)
   loop {
-    list_count = rng.between(4, 5)
-    many = 10.pow(rng.between(3, 8))
-    (empty, full) = (0.5 * rng.float(), 0.2 + 0.4 * rng.float())
-    cells = List.filled_by(1 << list_count, cell => {
-      if cell == 0 or rng.chance(empty) {
-        0
-      } else if rng.chance(full) {
-        rng.between(many, 2 * many)
-      } else {
-        1
-      }
-    })
-
-    pairs = pair_masks(list_count).filter(_ => rng.chance(0.95))
+    (cells, pairs) = lopsided_study(edit rng)
     estimate = limited_estimate(cells, pairs) else continue
     count = estimate.unseen else panic("it's limited")
     high = estimate.unseen_high else panic("it's limited")
@@ -132,4 +137,25 @@ test "a flat model's estimate is still right beside a list that it doesn't link"
   var cells = flat[..] + List.filled_by(16, cell => Int(cell == key))
   if key > 0 { cells[key] -= 1 }
   expect_right(limited_estimate(cells, pair_masks(4)), cells, pair_masks(4))
+}
+
+test "with variation, a lopsided table's estimate is within 1% too, or is said to have failed" {
+  set_time_limit(120s)
+  kind = each(Variation.all)
+  var rng = random.stream(Int(kind), 0), settled = 0, failed = 0
+  while settled < 60 {
+    (cells, pairs) = lopsided_study(edit rng)
+    names = pairs.map(pair => ("{pair.trailing_zeros()}", "{63 - pair.leading_zeros()}"))
+    match scaled_tally(cells, 1).fit(Model { pairs: names, variation: kind }) {
+      :excluded(exclusion) => failed += Int(exclusion.reason == :numerical_failure)
+      :fitted(fit) => if fit.estimate.unseen is some(found) and found > 0.0 {
+        lists = List.filled_by(cells.size.trailing_zeros(), list => 1 << list)
+        right = precise_unseen(cells, lists + pairs, kind.offset)
+        expect found.is_near(right, max(0.01 * right, 1e-6))
+        settled += 1
+      }
+    }
+  }
+
+  expect failed <= 6
 }
