@@ -2,30 +2,32 @@
 
 import random
 import unseen { Source }
-import ./helpers { is_about, model_of, paired_counts, sources_of }
+import ./helpers { is_about, model_of, paired_counts, rivals_without_variation, sources_of }
 
 fn empty_lists(count: Size) -> List<Source<Int>> {
   List.filled_by(count, at => Source { name: "empty {at}", keys: [] })
 }
 
-test "four lists keep their 64 rivals and their answer beside an empty one" {
+test "four lists keep their 68 rivals and their answer beside an empty one" {
   (before, after, aic) = each((0, 0, 14.0), (1, 0, 16.0), (0, 1, 16.0))
   sources = sources_of(paired_counts(4, 2))
   tally = unseen.count(empty_lists(before) + sources + empty_lists(after))
   report = tally.compare()
-  expect tally.seen == 55 and tally.rivals().size == 64
+  expect tally.seen == 55 and tally.rivals().size == 68
   expect tally.rivals() == unseen.count(sources).rivals()
   expect report.fits[0].model.name() == "A*B + C*D" and is_about(report.fits[0].aic, aic)
-  expect "{report.across_models()}" == "9.0 (1.0 to 40.4)"
+  expect "{tally.compare(rivals_without_variation(tally)).across_models()}" == "9.0 (1.0 to 40.4)"
+  expect "{report.across_models()}" == "9.0 (1.0 to 65.1)"
 }
 
-test "five lists keep their 13 rivals and their answer beside six empty ones" {
+test "five lists keep their 17 rivals and their answer beside six empty ones" {
   (empty_count, aic) = each((0, 16.0), (6, 28.0))
   tally = unseen.count(sources_of(paired_counts(5, 2)) + empty_lists(empty_count))
   report = tally.compare()
-  expect tally.seen == 119 and tally.rivals().size == 13
+  expect tally.seen == 119 and tally.rivals().size == 17
   expect report.fits[0].model.name() == "A*B + C*D" and is_about(report.fits[0].aic, aic)
-  expect "{report.across_models()}" == "9.0 (3.0 to 18.1)"
+  expect "{tally.compare(rivals_without_variation(tally)).across_models()}" == "9.0 (3.0 to 18.1)"
+  expect "{report.across_models()}" == "9.0 (3.0 to 30.4)"
 }
 
 test "an empty list is still in the tally and its pairs, and may be named in a model" {

@@ -43,6 +43,15 @@ pub fn model_of(pairs: Str) -> Model {
 
 pub fn varied(pairs: Str, kind: Variation) -> Model { Model { ..model_of(pairs), variation: kind } }
 
+// The same pairs with mild variation, and then with strong.
+pub fn both_kinds(model: Model) -> List<Model> {
+  [Model { ..model, variation: :mild }, Model { ..model, variation: :strong }]
+}
+
+pub fn rivals_without_variation(tally: Tally) -> List<Model> {
+  tally.rivals().filter(model => model.variation is none)
+}
+
 pub fn fit_of(tally: Tally, model: Model) -> Fit {
   :fitted(fit) = tally.fit(model) else panic("{model.name()} was excluded")
   fit

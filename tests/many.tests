@@ -147,5 +147,5 @@ test "a model doesn't go through every pattern again for each list that it leave
 test "the search for more rivals doesn't fit every pair of independent lists" {
   var rng = random.new(1)
   tally = unseen.count(catches(edit rng, 5000, List.filled(700, 30)))
-  expect tally.rivals().size == 1 + 700 * 699 / 2
+  expect tally.rivals().size == 1 + 700 * 699 / 2 + 2
 }

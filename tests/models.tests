@@ -1,4 +1,5 @@
 import unseen { Model, Pair, Source, Tally }
+import ./helpers { both_kinds, rivals_without_variation }
 
 fn names(models: [Model]) -> List<Text> { models.map(model => model.name()) }
 
@@ -23,10 +24,10 @@ test rival_count {
   0  => 1
   2  => 2
   3  => 8
-  4  => 64
-  5  => 12
-  10 => 47
-  11 => 56
+  4  => 66
+  5  => 14
+  10 => 49
+  11 => 58
 }
 
 test "a model's name has its pairs as they were written" {
@@ -44,10 +45,10 @@ fn plain_pairs(list_count: Size) -> List<Pair> {
   pairs
 }
 
-test "up to four lists, the rivals are every choice of pairs" {
+test "up to four lists, the rivals without variation are every choice of pairs" {
   list_count = each(0..=4)
   pairs = plain_pairs(list_count)
-  rivals = numbered_lists(list_count).rivals()
+  rivals = rivals_without_variation(numbered_lists(list_count))
   expect rivals.size == 1 << pairs.size
   for mask in 0..rivals.size {
     chosen = List.filled_by(pairs.size, at => at).filter(at => ((mask >> at) & 1) == 1)
@@ -55,12 +56,12 @@ test "up to four lists, the rivals are every choice of pairs" {
   }
 }
 
-test "beyond four lists, the rivals are independence, each pair, and up to ten lists all pairs" {
+test "beyond four lists, they're independence, each pair, up to ten lists all pairs, and variation" {
   list_count = each(5..=12)
   pairs = plain_pairs(list_count)
   var expected = [Model {}][..] + pairs.map(pair => Model { pairs: [pair] })
   if list_count <= 10 { expected.push(Model { pairs }) }
-  expect numbered_lists(list_count).rivals() == expected
+  expect numbered_lists(list_count).rivals() == expected + both_kinds(Model {})
 }
 
 test "a limit on the pairs keeps just the models that are within it" {

@@ -2,28 +2,34 @@
 
 import random
 import unseen { Model, Pair, Source, Tally }
-import ./helpers { is_about, model_of, paired_counts, tally_of }
+import ./helpers {
+  both_kinds, is_about, model_of, paired_counts, rivals_without_variation, tally_of,
+}
 
 test "two dependent pairs are found among eleven lists" {
   tally = tally_of(paired_counts(11, 2))
   report = tally.compare()
-  expect tally.seen == 8183 and tally.rivals()[56..] == [model_of("AB CD")]
+  expect tally.seen == 8183 and rivals_without_variation(tally)[56..] == [model_of("AB CD")]
   expect report.fits[0].model.name() == "A*B + C*D" and is_about(report.fits[0].aic, 28.0)
-  expect "{report.across_models()}" == "9.0 (3.8 to 15.5)"
+  expect "{tally.compare(rivals_without_variation(tally)).across_models()}" == "9.0 (3.8 to 15.5)"
+  expect "{report.across_models()}" == "9.0 (3.8 to 16.0)"
 }
 
 test "three dependent pairs are found among twelve lists" {
   tally = tally_of(paired_counts(12, 3))
-  expect tally.seen == 32_741 and tally.rivals()[67..] == [model_of("AB CD"), model_of("AB CD EF")]
-  expect "{tally.compare().across_models()}" == "27.0 (17.4 to 37.9)"
+  expect tally.seen == 32_741
+    and rivals_without_variation(tally)[67..] == [model_of("AB CD"), model_of("AB CD EF")]
+  expect "{tally.compare(rivals_without_variation(tally)).across_models()}" == "27.0 (17.4 to 37.9)"
+  expect "{tally.compare().across_models()}" == "27.0 (17.4 to 38.4)"
 }
 
-test "independent lists get no more rivals" {
+test "independent lists get no more pairs" {
   tally = tally_of(paired_counts(11, 0))
   report = tally.compare()
-  expect tally.rivals() == unseen.models_from(tally.pairs(), most: 1)
-  expect report.fits.size == 56 and report.fits[0].model == Model {}
-  expect "{report.across_models()}" == "1.0 (0.0 to 3.5)"
+  expect tally.rivals() == unseen.models_from(tally.pairs(), most: 1) + both_kinds(Model {})
+  expect report.fits.size == 58 and report.fits[0].model == Model {}
+  expect "{tally.compare(rivals_without_variation(tally)).across_models()}" == "1.0 (0.0 to 3.5)"
+  expect "{report.across_models()}" == "1.0 (0.0 to 3.7)"
 }
 
 test "models that the caller passes aren't added to" {
@@ -38,7 +44,7 @@ test "a pair is found even if its dependence only shows beside two others" {
     if mask == 0 { 0 } else { 20 * [9, 5, 5, 1, 1, 5, 5, 9][mask & 0b111] }
   }))
 
-  expect tally.rivals()[12..] == [model_of("AC BC"), model_of("AB AC BC")]
+  expect rivals_without_variation(tally)[12..] == [model_of("AC BC"), model_of("AB AC BC")]
 }
 
 // Each list has some keys of its own choosing, and may copy or shun those of an earlier one.
@@ -86,7 +92,8 @@ fn plain_rivals(tally: Tally) -> List<Model> {
     if not rivals.has(Model { pairs: chosen }) { rivals.push(Model { pairs: chosen }) }
   }
 
-  rivals
+  best = tally.compare(rivals.filter(model => model.pairs != pairs)).fits[0].model
+  rivals + both_kinds(Model {}) + if best == Model {} { [] } else { both_kinds(best) }
 }
 
 test "the rivals are those of the plain rule" {
@@ -107,14 +114,15 @@ fn chain(list_count: Size) -> Tally {
 
 test "the path stops at ten pairs" {
   tally = chain(14)
-  expect tally.rivals()[92..].map(model => model.pairs.size) == [2, 3, 4, 5, 6, 7, 8, 9, 10]
+  expect rivals_without_variation(tally)[92..].map(model => model.pairs.size)
+    == [2, 3, 4, 5, 6, 7, 8, 9, 10]
   expect tally.rivals() == plain_rivals(tally)
 }
 
 test "the path passes over a pair that would link too many lists" {
   tally = chain(11)
   expect tally.compare().excluded.is_empty() and tally.rivals() == plain_rivals(tally)
-  expect tally.rivals()[56..].any(model => model.pairs.size == 9)
+  expect rivals_without_variation(tally)[56..].any(model => model.pairs.size == 9)
 }
 
 test "a path that reaches all the pairs of five lists doesn't give that model twice" {
@@ -122,7 +130,8 @@ test "a path that reaches all the pairs of five lists doesn't give that model tw
     if mask == 0 { 0 } else { [0, 1000, 250, 125, 125, 250][mask.count_ones()] * 4 }
   }))
 
-  expect tally.rivals()[11..].map(model => model.pairs.size) == [10, 2, 3, 4, 5, 6, 7, 8, 9]
+  expect rivals_without_variation(tally)[11..].map(model => model.pairs.size)
+    == [10, 2, 3, 4, 5, 6, 7, 8, 9]
 }
 
 // Lists 0 and 1 lean on each other, as do 2 and 3, and 4 and 5.

@@ -53,9 +53,9 @@ expect Reason.numerical_failure.explanation == "the arithmetic couldn't reach an
 test "the table has a row for every fit, and marks just the plausible ones" {
   report = tally_of([0, 9, 8, 5, 7, 3, 4, 2, 9, 1, 6, 2, 3, 4, 1, 2]).compare()
   text = "{report}"
-  expect report.fits.size == 64
+  expect report.fits.size == 66
   expect report.fits.any(fit => 0.1 < report.support(fit) < 0.125)
-  for at, row in text.lines().last_items(64) {
+  for at, row in text.lines().last_items(66) {
     fit = report.fits[at]
     expect row.starts_with("{fit.model.name()}  ") and row.contains("{fit.estimate}")
     expect row.ends_with("plausible") == report.is_plausible(fit)
