@@ -64,6 +64,12 @@ pub fn Tally.fit(self, model: Model, confidence: Confidence = 0.95) -> Outcome f
     }
   }
 
+  // Only variation limits the number of lists, and empty ones don't count.
+  claim if succeeds {
+    (result is :excluded(exclusion) and exclusion.reason == :too_many_lists)
+      == (model.variation is not none and @lists_with_keys().size > 60)
+  }
+
   // AIC charges for the intercept, each list, each distinct pair and any variation.
   claim if succeeds and result is :fitted(fit) {
     strengths = if model.variation is none { 0 } else { 1 }

@@ -1,6 +1,6 @@
 // Laws about several calls, from the lists of keys to the answer. Users can't import this file.
 
-import ./unseen { Estimate, Source }
+import ./unseen { Confidence, Estimate, Model, Outcome, Pair, Source, Tally, Variation }
 
 // If no key is on two lists, the population gets no finite upper limit.
 pub fn answers_for(sources: [Source<Int>]) -> (Estimate, Estimate) {
@@ -10,6 +10,20 @@ pub fn answers_for(sources: [Source<Int>]) -> (Estimate, Estimate) {
 
   report = unseen.count(sources).compare()
   (report.best(), report.across_models())
+}
+
+// If a model with variation has a fit, so do the same pairs without it, and theirs is no closer.
+pub fn fits_for(
+  tally: Tally,
+  pairs: [Pair],
+  kind: Variation,
+  confidence: Confidence,
+) -> (Outcome, Outcome) {
+  claim if succeeds and result.0 is :fitted(varied) {
+    result.1 is :fitted(plain) and varied.deviance <= plain.deviance
+  }
+
+  (tally.fit(Model { pairs, variation: kind }, confidence), tally.fit(Model { pairs }, confidence))
 }
 
 // An estimate of the total lies within its own limits, whatever rounding does to the sums.
