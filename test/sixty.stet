@@ -23,7 +23,8 @@ fn study(population: Int, spread: F64, copies: Int) {
   report = unseen.count(days).compare()
   time = Clock.monotonic() - start
   Console.print(
-    "{report.seen} of {population} seen, {report.fits.size} models in {time}: {report.across_models()}"
+    "{report.seen} of {population} seen, {report.fits.size} models in {time}: "
+      + "{report.across_models()}"
   )
 
   if report.excluded.any(lost => lost.reason != :not_identified) { panic("a rival was lost") }

@@ -56,7 +56,7 @@ test "up to four lists, the rivals without variation are every choice of pairs" 
   }
 }
 
-test "beyond four lists, they're independence, each pair, up to ten lists all pairs, and variation" {
+test "beyond four lists, they're independence, each pair, all pairs (up to ten), and variation" {
   list_count = each(5..=12)
   pairs = plain_pairs(list_count)
   var expected = [Model {}][..] + pairs.map(pair => Model { pairs: [pair] })
