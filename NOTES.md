@@ -26,11 +26,12 @@ None.
   pattern's expected count, the unseen's too, by (c + j)^-s, for a pattern of j lists. c is 10 for
   mild and 3.5 for strong. The strength s is never negative, for the estimate or for the limits.
 - If every count beyond some point fits best, but smaller ones fit worse, a model has only a lower
-  limit.
+  limit. If several strengths fit equally well, 0 among them, any estimate is the one for 0.
 - Variation doesn't count toward the limit of ten linked lists. With more than 60 lists that have
   keys, a model with variation is excluded for that reason, whatever its pairs.
 - A model with variation that the arithmetic can't settle is excluded as a numerical failure. That
-  mustn't happen in studies of 400 fish over twelve days, whether or not some are shy.
+  mustn't happen in studies of 400 fish over twelve days, whether or not some are shy. One
+  that's known to allow any count is still excluded as `not_identified`, for the sake of rule 8.
 - A pair that a model repeats, in either order, counts once. A model that's given twice is reported
   twice.
 - A model's name lists its pairs as they were written, and then `mild variation` or

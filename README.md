@@ -24,6 +24,10 @@ fn main() {
   // Or choose which pairs of lists may depend on each other.
   chosen = tally.compare([Model {}, Model { pairs: [("Ann", "Bo")] }], confidence: 0.9)
   Console.print("Unseen: {chosen.best()}")
+
+  // Or allow for members that are harder to find than others.
+  shy = tally.compare([Model { variation: :mild }, Model { variation: :strong }])
+  Console.print("Unseen: {shy.across_models()}")
 }
 ```
 
@@ -32,6 +36,7 @@ demo/main.stet is a longer example, and demo/main.tests has what it prints.
 | Call | What it gives |
 |-|-|
 | `unseen.count(sources)` | A `Tally` of how many distinct keys have each pattern of appearance, and the `sizes` of the lists. A key is any type that a Map takes. It fails if two lists share a name. |
+| `Model { pairs, variation }` | The pairs of lists that may depend on each other, and `:mild` or `:strong` variation. It has neither unless you say so. |
 | `tally.compare(models, confidence)` | A `Report`. The defaults are `tally.rivals()` and 0.95. It fails if a pair doesn't name two different lists. |
 | `report.best()` | The `Estimate` of the model with the lowest AIC. A tie goes to the one given first. |
 | `report.across_models()` | The same estimate, with an interval that takes in every plausible model's: those with at least an eighth of the best one's `support`. It has no upper limit if a model that allows any count fits better than the best. |
@@ -39,7 +44,7 @@ demo/main.stet is a longer example, and demo/main.tests has what it prints.
 | `report.fits` | Each model's estimate, deviance, AIC, and how much its pairs attract or avoid, best first. |
 | `report.excluded` | Each model that has no answer, and why. |
 | `tally.fit(model, confidence)` | One model's fit, or its exclusion. |
-| `tally.rivals()` | For up to four lists, every choice of pairs. For more, independence, each single pair, (up to ten lists) all pairs at once, and then the models that a search finds. Empty lists don't count, and are in none of the pairs. |
+| `tally.rivals()` | For up to four lists, every choice of pairs. For more, independence, each single pair, (up to ten lists) all pairs at once, and then the models that a search finds. From four lists on, each kind of variation follows, alone and then with the best pairs. Empty lists don't count, and are in none of the pairs. |
 | `unseen.models_from(pairs, most)` | A model for each choice of at most `most` pairs, from your own or from `tally.pairs()`. |
 
 An `Estimate` has `seen`, `unseen`, `unseen_low` and `unseen_high`. Its `total()`, `total_low()` and
@@ -60,15 +65,44 @@ limit are `none`.
 - When the population is tiny or only about two are missed, a 95% interval may hold the truth only
   89% of the time.
 - Every model assumes a population that doesn't change, keys that match exactly, and no dependence
-  beyond pairs. Members that no list could find are invisible to all of them. Two lists can't show
-  their own dependence, so their interval rests on independence alone.
+  beyond its pairs and its variation. Members that no list could find are invisible to all of them.
+  Two lists can't show their own dependence, so their interval rests on independence alone.
 - One model's pairs may link at most ten lists together, and a larger one is excluded by name.
   There's no limit on the number of lists, but n of them have about n²/2 rivals. In our runs, 15
   million keys on four lists took 3 s and 1.2 GB. The rivals for 365 short lists took 5 s, and for
   1,000 they took 95 s, so pass `compare` your own models there.
 
+## When some members are harder to find
+If some fish are shy or some defects are subtle, the easy ones turn up again and again, and a model
+without variation says that far too few were missed. Variation multiplies the expected count of each
+pattern of j lists, the unseen's too, by (c + j)^-s. c is 10 for mild and 3.5 for strong, and the
+strength s is fitted, and is never negative.
+
+- **Suspect it** when members differ in a way that affects every list, when many keys are on just
+  one list while a few are on most, or when nearly every pair of lists seems to attract. The default
+  rivals allow for it from 4 to 60 lists with keys. With three, you have to ask. With two, it only
+  gives a lower limit, and with more than 60 it's excluded by name.
+- **The two kinds can fit alike and still disagree,** since they differ most over the members that
+  nobody saw. In one study of five lists, their AICs are 16.0 and 16.1, and they put the unseen at
+  1,284 and 1,739. The lists can't choose between them, so go by `Total across models`. Real
+  variation may be of neither kind.
+- **Allowing for it widens the interval, even when members are alike.** It costs only 2 in AIC, so
+  it stays plausible. Four lists with no sign of it have an upper limit of 97 under independence,
+  and 136 with strong variation. When a few dozen keys are each on nearly all of many lists, it can
+  even suggest a large class that none of them finds.
+- **How often the interval held the truth.** In 400 simulated studies of 400 fish over twelve days,
+  the 95% interval across models held it in 96% when some fish were shy, and in 98% when all were
+  alike. test/shy.stet has the details.
+- **Where the arithmetic can fail.** The model is then excluded as a `numerical_failure`, and widens
+  nothing. That happens when the likelihood is too flat to place the estimate within 1%, as in a few
+  lopsided tables that have 100,000 keys in some patterns and one in others. It can also happen
+  when a limit is beyond 1e180, or the strength runs off toward infinity too slowly to follow. We've
+  seen it with dozens of lists that each contain the next, and never in 8,800 studies of those fish.
+- **Time.** The default rivals for sixty lists of 30 keys took about a second. From 4 to 60 lists,
+  `rivals()` fits the models without variation to choose the best pairs, so those are fitted twice.
+
 ## What's proved, and what's tested
-Proved, for the calls that return:
+Proved, for the calls that return, with or without variation:
 - Each distinct key is counted once, in the pattern of exactly the lists that have it. This is
   checked for keys that are Int or Text.
 - No estimate or limit of the total is below the number seen, and an estimate is within its limits.
@@ -79,8 +113,12 @@ Proved, for the calls that return:
 - A model only gets an estimate if the search for identification finished and didn't rule it out.
   It's only excluded as `not_identified` if that search finished and did, so never for an overflow.
   That the search gives the right answer is only tested.
-- A fit's AIC is the deviance plus 2 for the intercept, each list and each distinct pair. The
-  deviance is only tested.
+- A fit's AIC is the deviance plus 2 for the intercept, each list, each distinct pair and any
+  variation. The deviance is only tested.
+- If a model with variation has a fit, so do the same pairs without it, and its deviance is no
+  higher than theirs. That holds because each call compares the two, and keeps the lower.
+- A model is excluded as `too_many_lists` just when it has variation and more than 60 lists have
+  keys. Counting those lists is only tested.
 - The fits are in order of AIC, to within a margin for rounding error. `best()` is the estimate of
   the first model given among those that tie for the lowest. That the margin is the right size, and
   that near ties further down keep their order, is only tested.
@@ -98,11 +136,16 @@ No proof says that a number is right, or that any model gets one. These are only
 - The estimates, limits and deviances. They're checked against textbook formulas, a published study,
   and a plain version on sparse tables of four to ten lists. From 11 to 60 lists, they're checked
   against a formula, but only for models in which no list is in two pairs.
+- For models with variation, the exclusions are checked against an exact plain version on three to
+  seven lists. The numbers are checked against a plain version on four to six lists with no empty
+  pattern, and against a formula on 11 to 60 equal lists with no pairs. That a best strength of 0
+  gives the estimate of the same pairs without variation is tested too.
 - That an estimate is within 1% of the right one (or a millionth of a key), however flat the
   likelihood. That's checked against a fit in big integers, on lopsided tables of four and five
-  lists.
+  lists, with and without variation.
 - That 95% intervals hold the truth about 95% of the time, in simulated studies of three lists under
-  the right model. The interval across models is checked on twelve lists with three dependent pairs.
+  the right model. The interval across models is checked on twelve lists with three dependent pairs,
+  and on the studies of fish above.
 - The search for rivals, which is checked against a plain version that fits every pair in every
   round, and that empty lists change no default rival, estimate or limit.
 - The lists' sizes, the default rivals, each pair's ratio, the limit of ten linked lists, and the
@@ -111,6 +154,7 @@ No proof says that a number is right, or that any model gets one. These are only
 Checked at run time: indexes, integer overflow, and that a confidence is between 0 and 1, which all
 panic (`Confidence.of(x)` tests one from outside). A model is excluded as a `numerical_failure` if
 the search for identification overflows, its fit doesn't converge, or its deviance isn't finite.
-We know of no lists that cause one, after a million random studies of up to ten lists. If the fit
-that gives a `not_identified` model its AIC ever failed, its deviance would be taken as 0, which can
-only widen the interval across models.
+Without variation, we know of no lists that cause one, after a million random studies of up to ten
+lists. With it, a fit also fails if it's too flat, or clearly worse than without. If the fit that
+gives a `not_identified` model its AIC ever failed, its deviance would be taken as 0, which can only
+widen the interval across models.
