@@ -1,7 +1,11 @@
 # Notes
 
 ## Open questions about the spec
-None.
+- Without one list, what should I get when the other lists' total, or a limit of it, is below the
+  number that the whole tally has seen? The ticket asks for their figures, but rule 2 forbids that,
+  so each such figure is raised to the number seen. If even their upper limit is below it, the
+  answer prints as `0.0 (0.0 to 0.0)`. That means that the lists disagree, and not that everything
+  was found. Should that case have no upper limit instead, or say so?
 
 ## Rules that must always hold
 1. Each distinct key is counted once, in the pattern of exactly the lists that have it.
@@ -20,6 +24,8 @@ None.
    the estimate of the same pairs without it.
 10. Rules 1 to 8 hold for models with variation too, and a model without it has the answer that it
     would have if there were no such thing.
+11. Leaving out an empty list gives the same answer as the default report's across models.
+12. Asking for the answer without a list changes neither the tally nor any other answer.
 
 ## Other rules
 - A model may have mild or strong variation, and has none unless I say so. It multiplies each
@@ -68,3 +74,9 @@ None.
   explains a missing upper limit follows both.
 - An estimate is within 1% of the maximum-likelihood answer, even where the likelihood is almost
   flat. One that's under 0.0001 is within a millionth of a key.
+- The answer without one list has the total and limits across models that the other lists would give
+  if counted alone, with their own default rivals, but none is below the whole tally's number seen.
+  If they'd give no estimate or no upper limit, nor does it. Its unseen is the total less that
+  number seen.
+- If fewer than two of the other lists have keys, that answer says only that the population is at
+  least what was seen. That goes for leaving out my only list too.
