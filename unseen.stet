@@ -2,7 +2,7 @@
 
 pub module
 
-part tally, models, path, estimates, fits, ranking, reports, wording
+part tally, models, path, estimates, fits, ranking, reports, doubts, wording
 
 import unicode
 import ./fitting/designs

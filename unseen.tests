@@ -14,6 +14,15 @@ test "a pair has to name two different lists" {
   expect "{BadPair.same_list("B")}" == "a model pairs B with itself"
 }
 
+type SmallKey = Int where 0 <= it < 12
+
+test "a tally without one list is that of the others, counted alone" (lists: [List<SmallKey>; 4]) {
+  sources = List.filled_by(each(1..=4), list => Source { name: "{list}", keys: lists[list] })
+  for doubted in 0..sources.size {
+    expect count(sources).without(doubted) == count(sources[..doubted] + sources[doubted + 1..])
+  }
+}
+
 // No model of pairs is known to overflow, so this group also has a term for every three lists.
 test "an overflow in the search is a numerical failure, and doesn't blame the overlaps" {
   cells = List.filled_by(1024, cell => cell)
