@@ -57,6 +57,20 @@ fn Estimate.widened(self, other: Estimate) -> Estimate {
   Estimate { ..self, unseen_low: min(@unseen_low, other.unseen_low), unseen_high }
 }
 
+// Keeps the totals, now that some of the unseen have been found. The population is at least what
+// was seen, so a total or a limit that's below `seen` rises to it.
+fn Estimate.after_seeing(self, seen: Size) -> Estimate {
+  require seen >= @seen
+
+  found = F64(seen - @seen)
+  Estimate {
+    seen,
+    unseen: @unseen.map(unseen => max(unseen - found, 0.0)),
+    unseen_low: max(@unseen_low - found, 0.0),
+    unseen_high: @unseen_high.map(high => max(high - found, 0.0)),
+  }
+}
+
 // Whether this interval has all of another in it.
 pub spec fn Estimate.covers(self, other: Estimate) -> Bool {
   @unseen_low <= other.unseen_low

@@ -1,0 +1,89 @@
+// The answer without one list that's in doubt.
+
+import unseen { Estimate, UnknownList }
+import ./helpers { tally_of }
+
+const three_lists = [0, 60, 50, 15, 10, 12, 8, 5]
+
+fn total_of(estimate: Estimate) -> Text {
+  total = estimate.total() else panic("no estimate")
+  high = estimate.total_high() else panic("no upper limit")
+  "{total.to_fixed(1)} ({estimate.total_low().to_fixed(1)} to {high.to_fixed(1)})"
+}
+
+test "the total is the other lists', and the number seen is the whole tally's" {
+  tally = tally_of(three_lists)
+  (before, report) = (copy tally, tally.compare())
+  answer = tally.across_models_without("C")
+  expect answer.seen == 160 and total_of(answer) == "358.8 (267.6 to 525.0)"
+  expect "{answer}" == "198.8 (107.6 to 365.0)"
+
+  expect tally == before and "{tally.compare()}" == "{report}"
+  expect total_of(tally.compare().across_models()) == "210.0 (178.4 to 638.4)"
+}
+
+test "the confidence can be chosen" {
+  answer = tally_of(three_lists).across_models_without("C", confidence: 0.8)
+  expect total_of(answer) == "358.8 (293.6 to 455.2)"
+}
+
+test "an empty list makes no difference, whether it's left out or left in" {
+  tally = tally_of(three_lists[..] + List.filled(8, 0))
+  expect total_of(tally.across_models_without("D")) == "210.0 (178.4 to 638.4)"
+  expect tally.across_models_without("D") == tally.compare().across_models()
+  expect tally.across_models_without("C") == tally_of(three_lists).across_models_without("C")
+}
+
+test "without one of four lists, the rivals are those of three" {
+  tally = tally_of([0, 240, 200, 80, 60, 20, 16, 7, 20, 6, 5, 2, 120, 40, 33, 13])
+  (name, total, missed) = each(
+    ("D", "1523.2 (1299.2 to 1918.5)", "661.2 (437.2 to 1056.5)"),
+    ("A", "1602.0 (1011.7 to 3671.0)", "740.0 (149.7 to 2809.0)"),
+  )
+
+  answer = tally.across_models_without(name)
+  expect answer.seen == 862 and total_of(answer) == total and "{answer}" == missed
+}
+
+test "without one of five lists, the rivals are those of four, with variation" {
+  tally = tally_of(List.filled_by(32, mask => {
+    [0, 40, 8, 3, 2, 2][mask.count_ones()] * if (mask & 0b11) is 0b00 | 0b11 { 3 } else { 1 }
+  }))
+
+  answer = tally.across_models_without("E")
+  expect answer.seen == 666 and total_of(answer) == "1952.2 (1050.0 to 4918.8)"
+}
+
+test "if the other lists don't overlap, there's only a lower limit" {
+  answer = tally_of([0, 10, 10, 0, 2, 3, 3, 0]).across_models_without("C")
+  expect answer.seen == 28 and answer.total_low().to_fixed(1) == "101.3"
+  expect "{answer}" == "no estimate (at least 73.3, no upper limit)"
+}
+
+test "with one other list or none, the population is only at least what was seen" {
+  (name, counts) = each(("B", [0, 6, 0, 4][..]), ("A", [0, 6, 0, 4][..]), ("A", [0, 10][..]))
+  answer = tally_of(counts).across_models_without(name)
+  expect answer.seen == 10 and "{answer}" == "no estimate (at least 0.0, no upper limit)"
+}
+
+test "a name that no list has is refused" {
+  expect tally_of(three_lists).across_models_without("Dee") fails UnknownList { name: "Dee" }
+  expect "{UnknownList { name: "Dee" }}" == "no list is named Dee"
+}
+
+test "no total or limit is below the number seen, however many only the doubted list found" {
+  (only_on_c, missed, total) = each(
+    (0, "60.0 (24.1 to 145.4)", "120.0 (84.1 to 205.4)"),
+    (40, "20.0 (0.0 to 105.4)", "120.0 (100.0 to 205.4)"),
+    (100, "0.0 (0.0 to 45.4)", "160.0 (160.0 to 205.4)"),
+    (200, "0.0 (0.0 to 0.0)", "260.0 (260.0 to 260.0)"),
+  )
+
+  answer = tally_of([0, 20, 30, 10, only_on_c, 0, 0, 0]).across_models_without("C")
+  expect "{answer}" == missed and total_of(answer) == total
+}
+
+test "if a rival that allows any count fits the other lists best, there's no upper limit" {
+  tally = tally_of([0, 22, 0, 25, 13, 0, 24, 20, 5, 0, 0, 0, 0, 0, 0, 2])
+  expect "{tally.across_models_without("D")}" == "0.0 (at least 0.0, no upper limit)"
+}
