@@ -28,6 +28,14 @@ fn study(population: Int, list_count: Size, chance: F64) {
   if not right.estimate.total_low() <= F64(population) <= high {
     panic("{right.estimate} missed {population - tally.seen}")
   }
+
+  asked = Clock.monotonic()
+  others = tally.across_models_without("list 0", confidence: 0.999)
+  Console.print("Without the first list: {others}, in {Clock.monotonic() - asked}")
+  others_high = others.total_high() else panic("no upper limit without the first list")
+  if not others.total_low() <= F64(population) <= others_high {
+    panic("{others} missed {population - tally.seen}")
+  }
 }
 
 fn main() {

@@ -1,7 +1,8 @@
 // The answer without one list that's in doubt.
 
-import unseen { Estimate, UnknownList }
-import ./helpers { tally_of }
+import random
+import unseen { Estimate, Source, UnknownList }
+import ./helpers { is_about, tally_of }
 
 const three_lists = [0, 60, 50, 15, 10, 12, 8, 5]
 
@@ -86,4 +87,50 @@ test "no total or limit is below the number seen, however many only the doubted 
 test "if a rival that allows any count fits the other lists best, there's no upper limit" {
   tally = tally_of([0, 22, 0, 25, 13, 0, 24, 20, 5, 0, 0, 0, 0, 0, 0, 2])
   expect "{tally.across_models_without("D")}" == "0.0 (at least 0.0, no upper limit)"
+}
+
+// Some lists repeat another's keys, which gives the rivals a dependence to find.
+fn random_lists(edit rng: random.Rng) -> List<Source<Int>> {
+  population = rng.between(1, 80)
+  var sources = List.filled_by(rng.between(1, 8), list => Source {
+    name: "{list}",
+    keys: List.filled_by(rng.below(30), _ => rng.below(population)),
+  })
+
+  for at in 1..sources.size {
+    if rng.chance(0.3) { sources[at].keys += copy sources[rng.below(at)].keys }
+  }
+
+  sources
+}
+
+test "the answer is what I'd get by counting the other lists again" {
+  var rng = random.new(each(0..200))
+  sources = random_lists(edit rng)
+  doubted = sources[rng.below(sources.size)].name
+  confidence = each(0.5, 0.95)
+  tally = unseen.count(sources)
+  answer = tally.across_models_without(doubted, confidence)
+  others = unseen.count(sources.filter(source => source.name != doubted))
+  theirs = others.compare(confidence: confidence).across_models()
+
+  expect answer.seen == tally.seen
+  for (found, total) in [
+    (answer.total(), theirs.total()),
+    (answer.total_low(), theirs.total_low()),
+    (answer.total_high(), theirs.total_high()),
+  ] {
+    match total {
+      some(figure) => expect is_about(found, max(figure, F64(tally.seen)))
+      none => expect found is none
+    }
+  }
+}
+
+test "leaving out an empty list, wherever it is, gives exactly the report's answer" {
+  var rng = random.new(each(0..100))
+  var sources = random_lists(edit rng)
+  sources.insert(rng.between(0, sources.size), Source { name: "empty", keys: [] })
+  tally = unseen.count(sources)
+  expect tally.across_models_without("empty") == tally.compare().across_models()
 }
