@@ -62,12 +62,32 @@ fn Estimate.widened(self, other: Estimate) -> Estimate {
 fn Estimate.after_seeing(self, seen: Size) -> Estimate {
   require seen >= @seen
 
+  claim result.seen == seen and result.has_totals_of(self)
+
   found = F64(seen - @seen)
+  prove found >= 0.0 and found.is_finite()
+  prove (@unseen_low - found).is_finite()
   Estimate {
     seen,
     unseen: @unseen.map(unseen => max(unseen - found, 0.0)),
     unseen_low: max(@unseen_low - found, 0.0),
     unseen_high: @unseen_high.map(high => max(high - found, 0.0)),
+  }
+}
+
+// Each figure is the other's, less the keys that only this one has seen, or 0 if they're more.
+pub spec fn Estimate.has_totals_of(self, other: Estimate) -> Bool {
+  found = F64(@seen - other.seen)
+  found >= 0.0
+    and is_left(@unseen, other.unseen, found)
+    and is_left(@unseen_low, other.unseen_low, found)
+    and is_left(@unseen_high, other.unseen_high, found)
+}
+
+spec fn is_left(left: F64?, figure: F64?, found: F64) -> Bool {
+  match figure {
+    some(count) => left is some(rest) and rest == if count < found { 0.0 } else { count - found }
+    none => left is none
   }
 }
 
