@@ -28,6 +28,9 @@ fn main() {
   // Or allow for members that are harder to find than others.
   shy = tally.compare([Model { variation: :mild }, Model { variation: :strong }])
   Console.print("Unseen: {shy.across_models()}")
+
+  // Or see what the other lists say without one that you doubt.
+  Console.print("Unseen without Cy: {tally.across_models_without("Cy")}")
 }
 ```
 
@@ -43,6 +46,7 @@ demo/main.stet is a longer example, and demo/main.tests has what it prints.
 | `report.better_unidentified()` | That model and its AIC, if there is one. `report.unidentified` has the AIC of each model that's excluded as `not_identified`. |
 | `report.fits` | Each model's estimate, deviance, AIC, and how much its pairs attract or avoid, best first. |
 | `report.excluded` | Each model that has no answer, and why. |
+| `tally.across_models_without(name, confidence)` | The `Estimate` across models from the other lists alone. Its `seen` is still the whole tally's. The confidence is 0.95 unless you say so. It fails with `UnknownList` if no list has that name. |
 | `tally.fit(model, confidence)` | One model's fit, or its exclusion. |
 | `tally.rivals()` | For up to four lists, every choice of pairs. For more, independence, each single pair, (up to ten lists) all pairs at once, and then the models that a search finds. From four lists on, each kind of variation follows, alone and then with the best pairs. Empty lists don't count, and are in none of the pairs. |
 | `unseen.models_from(pairs, most)` | A model for each choice of at most `most` pairs, from your own or from `tally.pairs()`. |
@@ -71,6 +75,18 @@ limit are `none`.
   There's no limit on the number of lists, but n of them have about n²/2 rivals. In our runs, 15
   million keys on four lists took 3 s and 1.2 GB. The rivals for 365 short lists took 5 s, and for
   1,000 they took 95 s, so pass `compare` your own models there.
+
+## When you doubt one list
+`tally.across_models_without("Cy", confidence: 0.9)` gives the total and limits across models that
+the other lists would give if they were counted alone, with their own default rivals. If they'd give
+no estimate or no upper limit, nor does it. The keys that only Cy found still count as seen, so you
+can set its unseen beside that of `report.across_models()`. It takes about as long as comparing the
+other lists' rivals.
+
+If the other lists put the total or a limit below the number that you've seen, it's raised to that
+number, and shows as 0 unseen. So **`0.0 (0.0 to 0.0)` doesn't mean that everything was found.** It
+can mean that the doubted list has more keys of its own than the others allow for. Then either some
+of those keys are mistakes, or the other lists share a blind spot.
 
 ## When some members are harder to find
 If some fish are shy or some defects are subtle, the easy ones turn up again and again, and a model
@@ -128,6 +144,13 @@ Proved, for the calls that return, with or without variation:
   that's excluded as `not_identified` has an AIC below the best fit's, by more than the margin, the
   interval runs from 0 with no upper limit. Otherwise each of its limits is one of theirs. Such a
   model's AIC, and which one the report names, are only tested.
+- `across_models_without` fails just when no list has the name. It compares the default rivals, at
+  your confidence, on a tally that counts each key in its pattern on the other lists, and leaves out
+  those that are on none of them. That tally's `sizes` are only tested.
+- That answer has the whole tally's number seen. Its unseen and limits are those across the other
+  lists' models, less the keys that only the doubted list found, or 0 if that would be negative. It
+  lacks an estimate or an upper limit just when they do, and has no upper limit if no key is on two
+  lists.
 
 No proof says that a number is right, or that any model gets one. These are only tested:
 - Which models are excluded, and which get no upper limit. That's checked for every three-list model
@@ -148,6 +171,8 @@ No proof says that a number is right, or that any model gets one. These are only
   and on the studies of fish above.
 - The search for rivals, which is checked against a plain version that fits every pair in every
   round, and that empty lists change no default rival, estimate or limit.
+- That the answer without a list matches counting the others again, to within rounding error, and
+  that leaving out an empty list gives exactly the report's answer across models.
 - The lists' sizes, the default rivals, each pair's ratio, the limit of ten linked lists, and the
   printed report.
 
