@@ -30,7 +30,7 @@ fn main() {
   Console.print("Unseen: {shy.across_models()}")
 
   // Or see what the other lists say without one that you doubt.
-  Console.print("Unseen without Cy: {tally.across_models_without("Cy")}")
+  Console.print("Unseen without Bo: {tally.across_models_without("Bo")}")
 }
 ```
 
@@ -77,9 +77,9 @@ limit are `none`.
   1,000 they took 95 s, so pass `compare` your own models there.
 
 ## When you doubt one list
-`tally.across_models_without("Cy", confidence: 0.9)` gives the total and limits across models that
+`tally.across_models_without("Bo", confidence: 0.9)` gives the total and limits across models that
 the other lists would give if they were counted alone, with their own default rivals. If they'd give
-no estimate or no upper limit, nor does it. The keys that only Cy found still count as seen, so you
+no estimate or no upper limit, nor does it. The keys that only Bo found still count as seen, so you
 can set its unseen beside that of `report.across_models()`. It takes about as long as comparing the
 other lists' rivals.
 
