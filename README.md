@@ -118,41 +118,41 @@ strength s is fitted, and is never negative.
   `rivals()` fits the models without variation to choose the best pairs, so those are fitted twice.
 
 ## What's proved, and what's tested
-Proved, for the calls that return, with or without variation:
-- Each distinct key is counted once, in the pattern of exactly the lists that have it. This is
-  checked for keys that are Int or Text.
+Proved, for every call that returns, with or without variation:
+- Each distinct key is counted once, in the pattern of exactly the lists that have it. The proof is
+  for keys that are Int or Text.
 - No estimate or limit of the total is below the number seen, and an estimate is within its limits.
-- If no key is on two lists, no model gives a finite upper limit, and nor does the report.
+- If no key is on two lists, there's no finite upper limit: not from a model, from the report, or
+  from `across_models_without`.
 - `fit` and `compare` fail just when a pair doesn't name two different lists.
-- Each model that's compared is in the report, among the fits or the exclusions. Which models
-  `rivals()` chooses is only tested.
-- A model only gets an estimate if the search for identification finished and didn't rule it out.
-  It's only excluded as `not_identified` if that search finished and did, so never for an overflow.
-  That the search gives the right answer is only tested.
-- A fit's AIC is the deviance plus 2 for the intercept, each list, each distinct pair and any
-  variation. The deviance is only tested.
-- If a model with variation has a fit, so do the same pairs without it, and its deviance is no
-  higher than theirs. That holds because each call compares the two, and keeps the lower.
+  `across_models_without` fails just when no list has the name.
+- Each model that's compared is in the report, among the fits or the exclusions.
+- A model only gets an estimate after passing a check that the overlaps identify it. It's only
+  excluded as `not_identified` if that check finished and said no. That the check gives the right
+  answer is only tested.
+- A fit's AIC is its deviance, plus 2 each for the intercept, each list, each distinct pair and any
+  variation.
+- If a model with variation has a fit, so do the same pairs without it, and variation never makes
+  the deviance higher. That holds because each call compares the two, and keeps the lower.
 - A model is excluded as `too_many_lists` just when it has variation and more than 60 lists have
   keys. Counting those lists is only tested.
-- The fits are in order of AIC, to within a margin for rounding error. `best()` is the estimate of
-  the first model given among those that tie for the lowest. That the margin is the right size, and
-  that near ties further down keep their order, is only tested.
-- A model is plausible just when its support, e^(-d/2) for an AIC that's d above the best one's, is
-  at least an eighth.
-- The interval across models takes in those of the best model and every plausible one. If a model
-  that's excluded as `not_identified` has an AIC below the best fit's, by more than the margin, the
-  interval runs from 0 with no upper limit. Otherwise each of its limits is one of theirs. Such a
-  model's AIC, and which one the report names, are only tested.
-- `across_models_without` fails just when no list has the name. It compares the default rivals, at
-  your confidence, on a tally that counts each key in its pattern on the other lists, and leaves out
-  those that are on none of them. That tally's `sizes` are only tested.
-- That answer has the whole tally's number seen. Its unseen and limits are those across the other
-  lists' models, less the keys that only the doubted list found, or 0 if that would be negative. It
-  lacks an estimate or an upper limit just when they do, and has no upper limit if no key is on two
-  lists.
+- The fits are in order of AIC, except that AICs within a small margin for rounding error count as a
+  tie. `best()` is the estimate of the first model given among those that tie for the lowest. That
+  the margin is the right size, and that near ties further down keep their order, is only tested.
+- A model is plausible just when it has at least an eighth of the best one's support. Its support is
+  e^(-d/2), if its AIC is d above the best one's.
+- The interval across models is the narrowest that takes in the best model's and every plausible
+  one's. But if a `not_identified` model has a lower AIC than the best fit, and doesn't tie with it,
+  the interval runs from 0 with no upper limit. Such a model's AIC, and which one the report names,
+  are only tested.
+- `across_models_without` compares the default rivals on the other lists' own pattern counts. It
+  lacks an estimate or an upper limit just when their answer across models does.
+- Its number seen is the whole tally's. Its unseen and limits are the other lists', less the keys
+  that only the doubted list found, or 0 if that would be negative.
 
-No proof says that a number is right, or that any model gets one. These are only tested:
+No proof says that a number is right, that an interval is for the confidence that you asked for, or
+that any model gets an estimate. These are only tested, some against a *plain version*, which is
+slower and simpler code for the same job:
 - Which models are excluded, and which get no upper limit. That's checked for every three-list model
   with every set of empty patterns, and against an exact plain version on sparse tables of two to
   ten lists.
@@ -173,13 +173,14 @@ No proof says that a number is right, or that any model gets one. These are only
   round, and that empty lists change no default rival, estimate or limit.
 - That the answer without a list matches counting the others again, to within rounding error, and
   that leaving out an empty list gives exactly the report's answer across models.
-- The lists' sizes, the default rivals, each pair's ratio, the limit of ten linked lists, and the
-  printed report.
+- The lists' sizes, which every fit uses, with or without a doubted list.
+- Which models `rivals()` chooses, each pair's ratio, the limit of ten linked lists, and the printed
+  report.
 
 Checked at run time: indexes, integer overflow, and that a confidence is between 0 and 1, which all
 panic (`Confidence.of(x)` tests one from outside). A model is excluded as a `numerical_failure` if
-the search for identification overflows, its fit doesn't converge, or its deviance isn't finite.
-Without variation, we know of no lists that cause one, after a million random studies of up to ten
-lists. With it, a fit also fails if it's too flat, or clearly worse than without. If the fit that
-gives a `not_identified` model its AIC ever failed, its deviance would be taken as 0, which can only
-widen the interval across models.
+the check that the overlaps identify it overflows, its fit doesn't converge, or its deviance isn't
+finite. Without variation, we know of no lists that cause one, after a million random studies of up
+to ten lists. With it, a fit also fails if it's too flat, or clearly worse than without. If the fit
+that gives a `not_identified` model its AIC ever failed, its deviance would be taken as 0, which can
+only widen the interval across models.
