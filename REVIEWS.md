@@ -60,3 +60,68 @@ These are gaps that README.md or NOTES.md names, and that could hurt a user.
    variation are excluded, though their AIC is only 2 above the best, and they allow over 1e18
    unseen. The upper limit across models is 7.7e12. It's rare (2 of the 4,300 lopsided tables had a
    failure), and either limit is too large to act on.
+
+## 2027-01-09, at 2edde0b
+A second look, at what the review above left out. I found no wrong count, panic or lost key. I found
+another slow case, which breaks a limit in NOTES.md, and a small fault in the printed report.
+
+### What I tried
+All of it went through a separate project that added the package, and isn't committed.
+- README.md's example, the messages of the three failures, and `stet prove deps`, which passes.
+- Keys that are records, variants, tuples, lists and borrowed text. `models_from` with each `most`,
+  no models at all, and list names that are blank, wide or have control characters.
+- Sixty lists of 30 keys, in about 45 shapes: equal, sliding, in ponds, or around a shared core.
+- My own models on up to 60 lists, in chains or cliques of ten, with and without variation. Each
+  took under 2 s.
+- 3,200 studies of 400 fish over twelve days, with chances from 0.002 to 0.99. None had a numerical
+  failure.
+- Coverage when a model with variation is the right one (94.6% to 98.6%, on 3 to 8 lists), and
+  across models with three dependent pairs (89% to 99.5%, on 4 to 11 lists). With 2.1 of 5,000
+  expected to be missed, it was 87% of 1,000 studies, which belongs with bug 2 above.
+- 3,200 sparse tables for plausible rivals that allow any count, and 559 of five lists against all
+  1,024 choices of pairs.
+- Size. A million keys took 9 s on 30 lists, and 71 s on 60. One model on 20,000 lists of ten keys
+  took 5 s and 3.8 GB.
+
+### Bugs
+1. **The default rivals are slow on short lists that share a few keys and nothing else.**
+   - Input: sixty lists of 30 keys. Keys 0 to 4 are on all of them, and each has 25 of its own, as
+     when all the reviewers find the obvious defects, and the rest are rare. Call `compare()`.
+   - Right: "at most about 5 seconds", by NOTES.md. Sixty lists drawn evenly from 400 keys took
+     0.8 s here. README.md gives 5 s for 365 short lists, and 365 drawn from 2,000 took 7 s.
+   - It took 30 s, with nothing else running. With ten shared keys it took 25 s, and with the other
+     25 drawn from 20,000 it took 10 s. 120 lists like the first took 114 s, against 0.5 s when
+     drawn from 2,000. I stopped 365 of them after 570 s, though they have only 9,130 keys. It may
+     share a cause with bug 1 above, so try both on any cure.
+2. **A list's name can break the `Excluded` lines of the printed report.**
+   - Input: `Ann` with keys 1 to 6, and `"Bo\r"` with 1, 2, 3 and 7, as when the names come from the
+     header of a file with CR LF line ends. Print `compare()`.
+   - Right: one line that names the excluded model, by rule 3. The tables above it replace control
+     characters.
+   - It prints `Excluded Ann*Bo`, a raw CR, and then the reason, which on a terminal overwrites the
+     name. Escape codes get through too. The name `"Bo\nTotal across models   7.0 (7.0 to 7.0)\n"`
+     adds that false line to the report.
+
+### For the owner to decide
+These are gaps that README.md or NOTES.md names, and that could hurt a user.
+1. **One key that's on every list can put the whole interval far above the truth.** Take twelve
+   lists of 25 keys, drawn evenly from 1,995. The interval across models held the truth in 98 of 100
+   studies. Add one key to all twelve, such as an obvious defect or a stray header, and it held it
+   in none. Where 1,710 were unseen, 2720.4 (1426.7 to 66696.6) became 16029.4 (7445.1 to 135989.6).
+   README.md says that real variation may be of neither kind, but presents the harm as a wider
+   interval, and here the lower limit is wrong. Should the report say when even the best model fits
+   badly?
+2. **The 96% for shy fish depends on the chance of a catch.** With the same 400 fish, twelve days
+   and spread of 1, but a chance of 0.6, the interval held the truth in 61 of 100 studies. With a
+   spread of 2, it held it in 80 at a chance of 0.08, and in 7 at 0.9. One of those says 24.0 (9.5
+   to 48.6) unseen, where 4 were. Should README.md say how narrow its test is?
+3. **A rival that fits as well as the best, and allows any count, widens nothing.** B 8, D 10,
+   AB 11, CD 11, ABC 7 and ACD 6 give `0.0 (0.0 to 2.8)` across models, though
+   `A*B + A*C + B*D + C*D` ties for the lowest AIC and allows any count. It's printed as excluded,
+   with no AIC, just like one that fits badly. B 11, C 8, AB 12, AC 9 and ABC 3 give an upper limit
+   of 2.9, and one more key on ABC gives none. Should rule 6 cover a plausible rival of this kind?
+4. **The search for rivals can miss a better model that disagrees entirely.** A 29, B 2, C 7, D 19,
+   AC 4, AD 3 and ABCDE 18 give 152.4 (63.6 to 10345.6) across models, with a best AIC of 26.5.
+   `A*C + A*D + B*C + B*E + D*E` has 22.7, and says at least 23,247.9. In 17 of the 559 tables, the
+   default rivals gave an upper limit where all 1,024 choices of pairs gave none. Should five lists
+   get every choice?
