@@ -122,6 +122,9 @@ pub fn Report.across_models(self) -> Estimate {
   // No fit beats the best, so only an excluded model can allow any count and fit better.
   claim if @is_outdone() { result.unseen_low == 0.0 and result.unseen_high is none }
 
+  // A rival that couldn't be tried might have allowed far more.
+  claim if @has_untried_variation() { result.unseen_high is none }
+
   // Unless it's outdone, it's no wider than it has to be: each limit is the best model's, or a
   // plausible one's.
   claim @is_outdone() or result.unseen_low == @best().unseen_low or any fit in @fits {
@@ -185,6 +188,10 @@ pub spec fn Report.mentions(self, model: Model) -> Bool {
 pub spec fn Report.is_outdone(self) -> Bool {
   not @fits.is_empty()
     and any rival in @unidentified { rival.aic < @fits[0].aic - tie_margin(@seen) }
+}
+
+pub spec fn Report.has_untried_variation(self) -> Bool {
+  any exclusion in @excluded { exclusion.reason == :too_many_lists }
 }
 
 pub spec fn Report.has_no_upper_limit(self) -> Bool {
