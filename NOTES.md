@@ -26,6 +26,7 @@
     would have if there were no such thing.
 11. Leaving out an empty list gives the same answer as the default report's across models.
 12. Asking for the answer without a list changes neither the tally nor any other answer.
+13. I'm never given an upper limit across models when a rival was excluded for having too many lists.
 
 ## Other rules
 - A model may have mild or strong variation, and has none unless I say so. It multiplies each
@@ -62,7 +63,9 @@
   estimate and no upper limit.
 - If a model that's excluded as `not_identified` has an AIC below the best fit's, and doesn't tie
   with it, the interval across models runs from 0 with no upper limit. The printed report names the
-  one with the lowest AIC, or the first given on a tie. Other exclusions widen nothing.
+  one with the lowest AIC, or the first given on a tie.
+- If a model is excluded as `too_many_lists`, the answer across models loses its upper limit, and
+  keeps its estimate and lower limit. Exclusions for other reasons than these two widen nothing.
 - AIC is the deviance plus 2 for the intercept, each list and each pair, even a pair that shares no
   key. Variation costs 2 more, even when its strength is 0.
 - AICs tie if they're within 1e-10 for each key seen, which is more than their rounding error.
@@ -71,7 +74,8 @@
 - A fit's dependences give each pair once, with its lists in the order that they were counted.
 - Estimates and limits aren't rounded to whole numbers. The printed report shows one decimal place.
 - The printed report has `Total across models` straight after `Unseen across models`. Any line that
-  explains a missing upper limit follows both.
+  explains a missing upper limit follows both, and the one about too many lists is last. A report
+  with no fit has none of these lines.
 - An estimate is within 1% of the maximum-likelihood answer, even where the likelihood is almost
   flat. One that's under 0.0001 is within a millionth of a key.
 - The answer without one list has the total and limits across models that the other lists would give

@@ -42,7 +42,7 @@ demo/main.stet is a longer example, and demo/main.tests has what it prints.
 | `Model { pairs, variation }` | The pairs of lists that may depend on each other, and `:mild` or `:strong` variation. It has neither unless you say so. |
 | `tally.compare(models, confidence)` | A `Report`. The defaults are `tally.rivals()` and 0.95. It fails if a pair doesn't name two different lists. |
 | `report.best()` | The `Estimate` of the model with the lowest AIC. A tie goes to the one given first. |
-| `report.across_models()` | The same estimate, with an interval that takes in every plausible model's: those with at least an eighth of the best one's `support`. It has no upper limit if a model that allows any count fits better than the best. |
+| `report.across_models()` | The same estimate, with an interval that takes in every plausible model's: those with at least an eighth of the best one's `support`. It has no upper limit if a model that allows any count fits better than the best, or if one was excluded as `too_many_lists`. |
 | `report.better_unidentified()` | That model and its AIC, if there is one. `report.unidentified` has the AIC of each model that's excluded as `not_identified`. |
 | `report.fits` | Each model's estimate, deviance, AIC, and how much its pairs attract or avoid, best first. |
 | `report.excluded` | Each model that has no answer, and why. |
@@ -60,8 +60,13 @@ limit are `none`.
   Lincoln and Petersen's. The interval is from the profile deviance (Regal and Hook, 1984).
 - `best()`'s interval assumes that its model is right, so prefer `across_models()` for a decision.
   It only knows of the rivals. If one that the overlaps can't identify has a lower AIC than the best
-  fit, it runs from 0 with no upper limit, and the printed report names that model. Models that are
-  excluded for other reasons widen nothing.
+  fit, it runs from 0 with no upper limit, and the printed report names that model.
+- **With more than 60 lists that have keys, the default rivals give no upper limit across models.**
+  Variation can't be fitted to so many, and without it the interval can be far too low. Your own
+  models lose that limit too if any of them has variation, and the printed report says why. The
+  estimate and the lower limit are those of the models that could be fitted. To get an upper limit,
+  pool your days into at most 60 lists, such as one for each week. Models that are excluded for
+  other reasons than these two widen nothing.
 - Beyond four lists, the search for rivals starts from independence, and adds the best pair for as
   long as that lowers the AIC by more than 2 ln(P), where P is the number of pairs of lists. It
   stops at ten pairs. That's a rule of thumb, which can miss a dependence, so if you suspect one,
@@ -144,7 +149,7 @@ Proved, for every call that returns, with or without variation:
 - The interval across models is the narrowest that takes in the best model's and every plausible
   one's. But if a `not_identified` model has a lower AIC than the best fit, and doesn't tie with it,
   the interval runs from 0 with no upper limit. Such a model's AIC, and which one the report names,
-  are only tested.
+  are only tested. And if a model was excluded as `too_many_lists`, there's no upper limit.
 - `across_models_without` compares the default rivals on the other lists' own pattern counts. It
   lacks an estimate or an upper limit just when their answer across models does.
 - Its number seen is the whole tally's. Its unseen and limits are the other lists', less the keys

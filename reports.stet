@@ -110,7 +110,8 @@ pub fn Report.best(self) -> Estimate {
 }
 
 // The same estimate, with an interval that takes in those of all the plausible models. If a
-// model that allows any count fits better than the best, it runs from 0 with no upper limit.
+// model that allows any count fits better than the best, it runs from 0 with no upper limit. If a
+// model was excluded for having too many lists, it just has no upper limit.
 pub fn Report.across_models(self) -> Estimate {
   claim result.seen == @seen and identical(result.unseen, @best().unseen)
   claim every fit in @fits {
@@ -125,14 +126,16 @@ pub fn Report.across_models(self) -> Estimate {
   // A rival that couldn't be tried might have allowed far more.
   claim if @has_untried_variation() { result.unseen_high is none }
 
-  // Unless it's outdone, it's no wider than it has to be: each limit is the best model's, or a
-  // plausible one's.
+  // Otherwise it's no wider than it has to be: each limit is the best model's, or a plausible
+  // one's.
   claim @is_outdone() or result.unseen_low == @best().unseen_low or any fit in @fits {
     @is_plausible(fit) and result.unseen_low == fit.estimate.unseen_low
   }
 
-  claim @is_outdone() or result.unseen_high == @best().unseen_high or any fit in @fits {
-    @is_plausible(fit) and result.unseen_high == fit.estimate.unseen_high
+  claim if not @is_outdone() and not @has_untried_variation() {
+    result.unseen_high == @best().unseen_high or any fit in @fits {
+      @is_plausible(fit) and result.unseen_high == fit.estimate.unseen_high
+    }
   }
 
   claim if @has_no_upper_limit() { result.unseen_high is none }
@@ -143,7 +146,11 @@ pub fn Report.across_models(self) -> Estimate {
     if @is_plausible(fit) { estimate = estimate.widened(fit.estimate) }
   }
 
-  estimate
+  if @has_too_many_lists() { Estimate { ..estimate, unseen_high: none } } else { estimate }
+}
+
+fn Report.has_too_many_lists(self) -> Bool {
+  @excluded.any(exclusion => exclusion.reason == :too_many_lists)
 }
 
 // The model that leaves `across_models()` with no upper limit, by fitting better than the best

@@ -50,6 +50,10 @@ fn Report.summary(self) -> Text {
       aic = rival.aic.to_fixed(1)
       rows.push(["", "because {name} fits better (AIC {aic}), and allows any count"])
     }
+
+    if @has_too_many_lists() {
+      rows.push(["", "because {Reason.too_many_lists.explanation}"])
+    }
   }
 
   unicode.format_table(rows, []).trim_end()
