@@ -72,16 +72,27 @@ test "a name that no list has is refused" {
   expect "{UnknownList { name: "Dee" }}" == "no list is named Dee"
 }
 
-test "no total or limit is below the number seen, however many only the doubted list found" {
+test "a figure that's below the number seen is raised to it, if the upper limit isn't" {
   (only_on_c, missed, total) = each(
     (0, "60.0 (24.1 to 145.4)", "120.0 (84.1 to 205.4)"),
     (40, "20.0 (0.0 to 105.4)", "120.0 (100.0 to 205.4)"),
     (100, "0.0 (0.0 to 45.4)", "160.0 (160.0 to 205.4)"),
-    (200, "0.0 (0.0 to 0.0)", "260.0 (260.0 to 260.0)"),
+    (145, "0.0 (0.0 to 0.4)", "205.0 (205.0 to 205.4)"),
   )
 
   answer = tally_of([0, 20, 30, 10, only_on_c, 0, 0, 0]).across_models_without("C")
   expect "{answer}" == missed and total_of(answer) == total
+}
+
+test "if the other lists allow fewer than I've seen, there's no estimate and no upper limit" {
+  (counts, name, seen) = each(
+    ([0, 20, 30, 10, 200, 0, 0, 0], "C", 260),
+    ([0, 20, 30, 10, 146, 0, 0, 0], "C", 206),
+    ([0, 500, 5, 0, 5, 0, 30, 10], "A", 550),
+  )
+
+  answer = tally_of(counts).across_models_without(name)
+  expect answer.seen == seen and "{answer}" == "no estimate (at least 0.0, no upper limit)"
 }
 
 test "if a rival that allows any count fits the other lists best, there's no upper limit" {
@@ -115,6 +126,11 @@ test "the answer is what I'd get by counting the other lists again" {
   theirs = others.compare(confidence: confidence).across_models()
 
   expect answer.seen == tally.seen
+  if theirs.total_high() is some(high) and high < F64(tally.seen) {
+    expect answer.unseen is none and answer.unseen_low == 0.0 and answer.unseen_high is none
+    return
+  }
+
   for (found, total) in [
     (answer.total(), theirs.total()),
     (answer.total_low(), theirs.total_low()),
