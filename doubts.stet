@@ -30,6 +30,13 @@ pub fn Tally.across_models_without(self, name: Str, confidence: Confidence = 0.9
     last Tally.compare returned report and result.has_totals_of(report.across_models())
   }
 
+  // I'm only given an upper limit if the other lists allow as many as I've seen.
+  claim if succeeds and result.unseen_high is not none {
+    last Tally.compare returned report
+      and report.across_models().total_high() is some(high)
+      and high >= F64(@seen)
+  }
+
   doubted = @names.find(name) else fail UnknownList { name }
   report = @without(doubted).compare(confidence: confidence) catch _ {
     panic("a rival's pairs are the tally's own")
