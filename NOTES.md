@@ -1,11 +1,7 @@
 # Notes
 
 ## Open questions about the spec
-- Without one list, what should I get when the other lists' total, or a limit of it, is below the
-  number that the whole tally has seen? The ticket asks for their figures, but rule 2 forbids that,
-  so each such figure is raised to the number seen. If even their upper limit is below it, the
-  answer prints as `0.0 (0.0 to 0.0)`. That means that the lists disagree, and not that everything
-  was found. Should that case have no upper limit instead, or say so?
+None.
 
 ## Rules that must always hold
 1. Each distinct key is counted once, in the pattern of exactly the lists that have it.
@@ -27,6 +23,7 @@
 11. Leaving out an empty list gives the same answer as the default report's across models.
 12. Asking for the answer without a list changes neither the tally nor any other answer.
 13. I'm never given an upper limit across models when a rival was excluded for having too many lists.
+14. The answer without a list never has an upper limit that the number seen has already passed.
 
 ## Other rules
 - A model may have mild or strong variation, and has none unless I say so. It multiplies each
@@ -82,5 +79,6 @@
   if counted alone, with their own default rivals, but none is below the whole tally's number seen.
   If they'd give no estimate or no upper limit, nor does it. Its unseen is the total less that
   number seen.
-- If fewer than two of the other lists have keys, that answer says only that the population is at
-  least what was seen. That goes for leaving out my only list too.
+- If the other lists' upper limit of the total is below the whole tally's number seen, or fewer than
+  two of them have keys, that answer says only that the population is at least what was seen. That
+  goes for leaving out my only list too.

@@ -88,10 +88,13 @@ no estimate or no upper limit, nor does it. The keys that only Bo found still co
 can set its unseen beside that of `report.across_models()`. It takes about as long as comparing the
 other lists' rivals.
 
-If the other lists put the total or a limit below the number that you've seen, it's raised to that
-number, and shows as 0 unseen. So **`0.0 (0.0 to 0.0)` doesn't mean that everything was found.** It
-can mean that the doubted list has more keys of its own than the others allow for. Then either some
-of those keys are mistakes, or the other lists share a blind spot.
+If you've already seen more than the other lists' upper limit, the lists disagree, and the answer is
+`no estimate (at least 0.0, no upper limit)`. The doubted list then has more keys of its own than
+the others allow for. Either some of those keys are mistakes, or the other lists share a blind spot.
+
+Otherwise, a total or a lower limit that's below the number seen is raised to it, and shows as 0
+unseen. So **an upper limit near 0 can also mean that the lists disagree,** and not that nearly
+everything was found. With one more key on the doubted list, `0.0 (0.0 to 0.4)` has no upper limit.
 
 ## When some members are harder to find
 If some fish are shy or some defects are subtle, the easy ones turn up again and again, and a model
@@ -150,10 +153,12 @@ Proved, for every call that returns, with or without variation:
   one's. But if a `not_identified` model has a lower AIC than the best fit, and doesn't tie with it,
   the interval runs from 0 with no upper limit. Such a model's AIC, and which one the report names,
   are only tested. And if a model was excluded as `too_many_lists`, there's no upper limit.
-- `across_models_without` compares the default rivals on the other lists' own pattern counts. It
-  lacks an estimate or an upper limit just when their answer across models does.
-- Its number seen is the whole tally's. Its unseen and limits are the other lists', less the keys
-  that only the doubted list found, or 0 if that would be negative.
+- `across_models_without` compares the default rivals on the other lists' own pattern counts. Its
+  number seen is the whole tally's. If their upper limit of the total is below that, it has no
+  estimate, a lower limit of 0 unseen, and no upper limit.
+- Otherwise it lacks an estimate or an upper limit just when their answer across models does. Its
+  unseen and limits are theirs, less the keys that only the doubted list found, or 0 if that would
+  be negative.
 
 No proof says that a number is right, that an interval is for the confidence that you asked for, or
 that any model gets an estimate. These are only tested, some against a *plain version*, which is

@@ -10,7 +10,8 @@ UnknownList is Shown {
 
 // The answer across models that the other lists give, with their own default rivals. The keys that
 // only the named list found still count as seen, so the unseen can be set beside a report's. No
-// total or limit is below the number seen, even if the other lists' is.
+// total or limit is below the number seen, even if the other lists' is. If their upper limit is,
+// they're contradicted, and the population is only known to be at least what was seen.
 pub fn Tally.across_models_without(self, name: Str, confidence: Confidence = 0.95) -> Estimate
     fails UnknownList {
   claim fails == not @names.has(name)
@@ -27,7 +28,7 @@ pub fn Tally.across_models_without(self, name: Str, confidence: Confidence = 0.9
   }
 
   claim if succeeds {
-    last Tally.compare returned report and result.has_totals_of(report.across_models())
+    last Tally.compare returned report and result.follows_from(report.across_models())
   }
 
   // I'm only given an upper limit if the other lists allow as many as I've seen.

@@ -58,11 +58,14 @@ fn Estimate.widened(self, other: Estimate) -> Estimate {
 }
 
 // Keeps the totals, now that some of the unseen have been found. The population is at least what
-// was seen, so a total or a limit that's below `seen` rises to it.
+// was seen, so a total or a lower limit that's below `seen` rises to it. An upper limit that's
+// below it shows the whole estimate to be wrong.
 fn Estimate.after_seeing(self, seen: Size) -> Estimate {
   require seen >= @seen
 
-  claim result.seen == seen and result.has_totals_of(self)
+  claim result.seen == seen and result.follows_from(self)
+
+  if @total_high() is some(high) and high < F64(seen) { return Estimate.unknown(seen) }
 
   found = F64(seen - @seen)
   prove found >= 0.0 and found.is_finite()
@@ -72,6 +75,15 @@ fn Estimate.after_seeing(self, seen: Size) -> Estimate {
     unseen: @unseen.map(unseen => max(unseen - found, 0.0)),
     unseen_low: max(@unseen_low - found, 0.0),
     unseen_high: @unseen_high.map(high => max(high - found, 0.0)),
+  }
+}
+
+// It says nothing if more have been seen than the other allows, and otherwise has its totals.
+pub spec fn Estimate.follows_from(self, other: Estimate) -> Bool {
+  if other.total_high() is some(high) and high < F64(@seen) {
+    @unseen is none and @unseen_low == 0.0 and @unseen_high is none
+  } else {
+    @has_totals_of(other)
   }
 }
 
