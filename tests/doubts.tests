@@ -57,8 +57,8 @@ test "without one of five lists, the rivals are those of four, with variation" {
 
 test "if the other lists don't overlap, there's only a lower limit" {
   answer = tally_of([0, 10, 10, 0, 2, 3, 3, 0]).across_models_without("C")
-  expect answer.seen == 28 and answer.total_low().to_fixed(1) == "101.3"
-  expect "{answer}" == "no estimate (at least 73.3, no upper limit)"
+  expect answer.seen == 28 and answer.total_low().to_fixed(1) == "59.4"
+  expect "{answer}" == "no estimate (at least 31.4, no upper limit)"
 }
 
 test "with one other list or none, the population is only at least what was seen" {

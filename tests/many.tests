@@ -70,7 +70,7 @@ test "lists of equal size that don't overlap each count toward the lower limit" 
   low = fit.estimate.unseen_low
   apart = sources.sum(source => log_likelihood([source], keys, low))
   expect is_about(fit.deviance, 0.0)
-  expect is_about(2.0 * (log_likelihood(sources, keys, low) - apart), 3.841458820694)
+  expect is_about(2.0 * (log_likelihood(sources, keys, low) - apart), 7.377758908228)
 }
 
 // With `counts[j]` keys on j lists, and every list as long as the others, a model of no pairs only

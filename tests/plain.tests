@@ -67,7 +67,17 @@ fn deviance_of(table: [F64], expected: [F64]) -> F64 {
 
 const tolerance = 0.02
 const cutoff = 3.841459
+const cutoff_with_no_overlap = 7.377759
 const pairs: List<(Int, Int)> = [(0, 1), (0, 2), (0, 3), (1, 2), (1, 3), (2, 3)]
+
+// How far the deviance has risen at the lower limit.
+fn low_cutoff(counts: [Int]) -> F64 {
+  for cell, count in counts {
+    if count > 0 and cell.count_ones() > 1 { return cutoff }
+  }
+
+  cutoff_with_no_overlap
+}
 
 test "any model of four lists agrees with the plain version, however sparse the table" {
   var rng = random.new(each(0..120))
@@ -88,8 +98,8 @@ test "any model of four lists agrees with the plain version, however sparse the 
     }
     :fitted(fit) => {
       at_low = plain_fit(counts, margins, fit.estimate.unseen_low).deviance - fit.deviance
-      expect at_low.is_near(cutoff, tolerance)
-        or (fit.estimate.unseen_low == 0.0 and at_low < cutoff)
+      expect at_low.is_near(low_cutoff(counts), tolerance)
+        or (fit.estimate.unseen_low == 0.0 and at_low < low_cutoff(counts))
       if fit.estimate.unseen is some(count) and fit.estimate.unseen_high is some(high) {
         plain = plain_fit(counts, margins, count)
         expect plain.unseen.is_near(count, 1e-3) and plain.deviance.is_near(fit.deviance, tolerance)
@@ -123,8 +133,8 @@ test "any model of five to ten lists agrees with the plain version" {
     :fitted(fit) => {
       expect lowest.allows(fit.deviance) and fit.aic == fit.deviance + 2.0 * F64(1 + terms.size)
       at_low = plain_fit(counts, terms, fit.estimate.unseen_low)
-      expect at_low.allows(fit.deviance + cutoff)
-        or (fit.estimate.unseen_low == 0.0 and at_low.deviance < fit.deviance + cutoff)
+      risen = fit.deviance + low_cutoff(counts)
+      expect at_low.allows(risen) or (fit.estimate.unseen_low == 0.0 and at_low.deviance < risen)
       if fit.estimate.unseen is some(count) and fit.estimate.unseen_high is some(high) {
         plain = plain_fit(counts, terms, count)
         expect plain.allows(fit.deviance) and plain.unseen.is_near(count, 1e-6 + plain.drift)

@@ -121,9 +121,11 @@ test "three lists with keys get no rivals with variation" {
 test "four lists with no overlap get both kinds, and no upper limit" {
   tally = tally_of(counts_by_size(4, [0, 10]))
   expect tally.rivals().size == 66
-  expect answers(tally.compare(), tally.rivals()[64..]) == [
-    "mild variation: no estimate (at least 289.3, no upper limit), AIC 12.0",
-    "strong variation: no estimate (at least 289.3, no upper limit), AIC 12.0",
+  expect "{tally.compare().across_models()}" == "no estimate (at least 89.1, no upper limit)"
+  expect answers(tally.compare(), [Model {}][..] + tally.rivals()[64..]) == [
+    "independent: no estimate (at least 139.8, no upper limit), AIC 10.0",
+    "mild variation: no estimate (at least 139.8, no upper limit), AIC 12.0",
+    "strong variation: no estimate (at least 139.8, no upper limit), AIC 12.0",
   ]
 }
 

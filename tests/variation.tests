@@ -23,7 +23,7 @@ test "two lists with variation have only a lower limit" {
 test "lists with no overlap have only a lower limit" {
   tally = tally_of(List.filled_by(16, mask => if mask.count_ones() == 1 { 10 } else { 0 }))
   fit = fit_of(tally, varied("", each(Variation.all)))
-  expect "{fit.estimate}" == "no estimate (at least 289.3, no upper limit)"
+  expect "{fit.estimate}" == "no estimate (at least 139.8, no upper limit)"
   expect is_about(fit.aic, 12.0)
 }
 

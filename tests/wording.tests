@@ -4,14 +4,14 @@ import ./helpers { letters, model_of, tally_of }
 test "a report says when there's no upper limit, and names what it excluded" {
   expect "{tally_of([0, 5, 4, 0]).compare(confidence: 0.9)}" == """
     Seen                  9
-    Unseen                no estimate (at least 10.5, no upper limit)
-    Total                 no estimate (at least 19.5, no upper limit)
+    Unseen                no estimate (at least 2.7, no upper limit)
+    Total                 no estimate (at least 11.7, no upper limit)
     Best model            independent
-    Unseen across models  no estimate (at least 10.5, no upper limit)
-    Total across models   no estimate (at least 19.5, no upper limit)
+    Unseen across models  no estimate (at least 2.7, no upper limit)
+    Total across models   no estimate (at least 11.7, no upper limit)
 
-    Model        Unseen (90% interval)                        AIC  Support
-    independent  no estimate (at least 10.5, no upper limit)  6.0     1.00  plausible
+    Model        Unseen (90% interval)                       AIC  Support
+    independent  no estimate (at least 2.7, no upper limit)  6.0     1.00  plausible
 
     Excluded A*B: the overlaps fit any unseen count equally well
     """
