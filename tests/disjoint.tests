@@ -1,6 +1,7 @@
 // Lists that share no key only give a lower limit, which has a cutoff of its own.
 
-import unseen { Estimate, Model }
+import random
+import unseen { Estimate, Model, Source }
 import ./helpers { fit_of, tally_of }
 
 // The answer across models for two catches of one size, which share `both` fish.
@@ -38,3 +39,40 @@ fn coverage(population: Int, size: Int) -> F64 {
 }
 
 expect (100.0 * coverage(1000, 43)).to_fixed(1) == "96.7"
+
+test "however few overlaps are expected, the interval holds the truth about 90% of the time or more" {
+  (size, tenths) = (each(10, 43, 140), each(1..=60))
+  population = 10 * size * size / tenths
+  if population >= 4 * size { expect coverage(population, size) >= 0.88 }
+}
+
+// The exact chance that lists of these sizes, each drawn at random, have no key in common.
+fn chance_of_no_overlap(population: Int, sizes: [Int]) -> F64 {
+  var taken = 0, log_chance = 0.0
+  for size in sizes {
+    log_chance += log_choices(population - taken, size) - log_choices(population, size)
+    taken += size
+  }
+
+  log_chance.exp()
+}
+
+// Lists of a few keys are left out, since one member more or less changes their chance too much.
+test "the populations that are ruled out are those that would seldom give no overlap" {
+  var rng = random.new(each(0..100))
+  sizes = List.filled_by(rng.between(2, 8), _ => rng.between(10, 200))
+  confidence = each(0.5, 0.8, 0.95, 0.99)
+  tally = unseen.count(List.filled_by(sizes.size, list => Source {
+    name: "{list}",
+    keys: List.filled_by(sizes[list], at => (list, at)),
+  }))
+
+  model = each(Model {}, Model { variation: :mild }, Model { variation: :strong })
+  :fitted(fit) = tally.fit(model, confidence) else panic("it's identified")
+  least = fit.estimate.total_low().ceil().to_int() else panic("it's finite")
+
+  // Each side of an interval may miss in half of the studies that the confidence leaves.
+  tail = (1.0 - confidence) / 2.0
+  expect chance_of_no_overlap(least - 1, sizes) <= 1.2 * tail
+  expect chance_of_no_overlap(least, sizes) >= tail
+}
