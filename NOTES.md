@@ -29,6 +29,9 @@ None.
 - A model may have mild or strong variation, and has none unless I say so. It multiplies each
   pattern's expected count, the unseen's too, by (c + j)^-s, for a pattern of j lists. c is 10 for
   mild and 3.5 for strong. The strength s is never negative, for the estimate or for the limits.
+- A model's limits are where its deviance has risen by the chi-square cutoff. But when no key is on
+  two lists, its lower limit is where it has risen by -2 ln((1 - confidence) / 2). That goes for the
+  other lists too, when I leave one out.
 - If every count beyond some point fits best, but smaller ones fit worse, a model has only a lower
   limit. If several strengths fit equally well, 0 among them, any estimate is the one for 0.
 - Variation doesn't count toward the limit of ten linked lists. With more than 60 lists that have

@@ -57,7 +57,9 @@ limit are `none`.
 
 ## Reading the answer
 - The estimate is by maximum likelihood, with no small-sample correction. For two lists, it's
-  Lincoln and Petersen's. The interval is from the profile deviance (Regal and Hook, 1984).
+  Lincoln and Petersen's. The interval is from the profile deviance (Regal and Hook, 1984). When
+  no key is on two lists, the lower limit is where the deviance has risen by
+  -2 ln((1 - confidence) / 2). At 0.95, that's 7.38 in place of the usual 3.84.
 - `best()`'s interval assumes that its model is right, so prefer `across_models()` for a decision.
   It only knows of the rivals. If one that the overlaps can't identify has a lower AIC than the best
   fit, it runs from 0 with no upper limit, and the printed report names that model.
@@ -71,8 +73,8 @@ limit are `none`.
   long as that lowers the AIC by more than 2 ln(P), where P is the number of pairs of lists. It
   stops at ten pairs. That's a rule of thumb, which can miss a dependence, so if you suspect one,
   pass your own models.
-- When the population is tiny or only about two are missed, a 95% interval may hold the truth only
-  89% of the time.
+- With only a few overlaps, a 95% interval may still hold the truth only about 90% of the time. The
+  same goes for a tiny population, or when only about two are missed.
 - Every model assumes a population that doesn't change, keys that match exactly, and no dependence
   beyond its pairs and its variation. Members that no list could find are invisible to all of them.
   Two lists can't show their own dependence, so their interval rests on independence alone.
@@ -178,7 +180,8 @@ slower and simpler code for the same job:
   lists, with and without variation.
 - That 95% intervals hold the truth about 95% of the time, in simulated studies of three lists under
   the right model. The interval across models is checked on twelve lists with three dependent pairs,
-  and on the studies of fish above.
+  and on the studies of fish above. Two catches with few overlaps, and the lower limit of up to eight
+  lists with none, are checked against exact chances.
 - The search for rivals, which is checked against a plain version that fits every pair in every
   round, and that empty lists change no default rival, estimate or limit.
 - That the answer without a list matches counting the others again, to within rounding error, and

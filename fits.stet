@@ -77,9 +77,10 @@ pub fn Tally.fit(self, model: Model, confidence: Confidence = 0.95) -> Outcome f
   }
 
   links = model.links(@names)
+  cutoff = @cutoff(confidence)
   solution = match model.variation {
-    none => @solve(links, confidence)
-    some(kind) => @solve_varied(links, kind, confidence)
+    none => @solve(links, cutoff)
+    some(kind) => @solve_varied(links, kind, cutoff)
   } catch reason {
     return :excluded(Exclusion { model, reason })
   }
@@ -96,6 +97,17 @@ pub fn Tally.fit(self, model: Model, confidence: Confidence = 0.95) -> Outcome f
       ratio: @overlap_ratio(a, b, estimate),
     }),
   })
+}
+
+// How far the deviance rises from the estimate to a limit. Chi-square is a poor guide with no
+// overlap at all. The chance of that is then about e^(-rise / 2), so the lower limit goes where it
+// has fallen to one side's share of the misses.
+fn Tally.cutoff(self, confidence: Confidence) -> F64 {
+  if @has_overlap() {
+    profile.cutoff_for(confidence)
+  } else {
+    -2.0 * ((1.0 - confidence) / 2.0).ln()
+  }
 }
 
 fn Tally.aic(self, deviance: F64, links: [(Int, Int)], variation: Variation?) -> F64 {
@@ -122,12 +134,12 @@ fn Tally.unidentified(self, model: Model) -> Unidentified fails BadPair {
   Unidentified { model, aic: @aic(deviance, links, model.variation) }
 }
 
-fn Tally.solve(self, links: [(Int, Int)], confidence: Confidence) -> profile.Solution fails Reason {
+fn Tally.solve(self, links: [(Int, Int)], cutoff: F64) -> profile.Solution fails Reason {
   groups = grouping.split(@sizes, links, @counts) else fail :too_many_linked
-  @solve_groups(groups, confidence)
+  @solve_groups(groups, cutoff)
 }
 
-fn Tally.solve_groups(self, groups: [grouping.Group], confidence: Confidence) -> profile.Solution
+fn Tally.solve_groups(self, groups: [grouping.Group], cutoff: F64) -> profile.Solution
     fails Reason {
   claim fails :not_identified == (last identify.freedom returned found and @is_flat(found))
   claim if succeeds { last identify.freedom returned found and not @is_flat(found) }
@@ -139,17 +151,11 @@ fn Tally.solve_groups(self, groups: [grouping.Group], confidence: Confidence) ->
   if not @has_overlap() { freedom.can_grow = true }
   if freedom.can_grow and freedom.can_vanish { fail :not_identified }
 
-  profile.solve(groups, @counts.values(), freedom, profile.cutoff_for(confidence)) catch _ {
-    fail :numerical_failure
-  }
+  profile.solve(groups, @counts.values(), freedom, cutoff) catch _ { fail :numerical_failure }
 }
 
-fn Tally.solve_varied(
-  self,
-  links: [(Int, Int)],
-  kind: Variation,
-  confidence: Confidence,
-) -> profile.Solution fails Reason {
+fn Tally.solve_varied(self, links: [(Int, Int)], kind: Variation, cutoff: F64) -> profile.Solution
+    fails Reason {
   if @lists_with_keys().size > designs.max_lists { fail :too_many_lists }
   groups = grouping.split(@sizes, links, @counts) else fail :too_many_linked
   design = @design(links, kind)
@@ -159,10 +165,8 @@ fn Tally.solve_varied(
   if not @has_overlap() { leeway.freedom.can_grow = true }
   if leeway.freedom.can_grow and leeway.freedom.can_vanish { fail :not_identified }
 
-  plain = @solve_groups(groups, confidence) catch _ { fail :numerical_failure }
-  profile.solve_varied(design, leeway, plain, profile.cutoff_for(confidence)) catch _ {
-    fail :numerical_failure
-  }
+  plain = @solve_groups(groups, cutoff) catch _ { fail :numerical_failure }
+  profile.solve_varied(design, leeway, plain, cutoff) catch _ { fail :numerical_failure }
 }
 
 // The links mustn't join too many lists.

@@ -13,18 +13,17 @@ fn Tally.path(self, candidates: [(Int, Int)]) -> List<List<(Int, Int)>> {
   // A pair has to lower the AIC by more than 2 ln(P), and AIC charges 2 for it.
   least_gain = 2.0 * F64(candidates.size).ln() + 2.0
 
-  // This puts the limits where the deviance has risen by `least_gain`, as `could_gain` needs.
-  confidence = (least_gain / 2.0).sqrt().erf()
+  // Each model's limits are where its deviance has risen by `least_gain`, as `could_gain` needs.
   shared = @shared_keys()
   var path = List<List<(Int, Int)>>()
-  var current = Trial { links: [], solution: @solve([], confidence) catch _ { return [] } }
+  var current = Trial { links: [], solution: @solve([], least_gain) catch _ { return [] } }
   for _ in 0..max_pairs_on_path {
     var trials = List<Trial>()
     for (a, b) in candidates {
       if current.links.has((a, b)) { continue }
       if not @could_gain(current, a, b, shared[a][b], least_gain) { continue }
       links = (current.links + [(a, b)]).sorted()
-      solution = @solve(links, confidence) catch _ { continue }
+      solution = @solve(links, least_gain) catch _ { continue }
       trials.push(Trial { links, solution })
     }
 

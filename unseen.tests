@@ -36,7 +36,7 @@ test "an overflow in the search is a numerical failure, and doesn't blame the ov
 
   groups = [grouping.Group { counts: cells.map(cell => Int(keys.has(cell))), terms }]
   expect identify.freedom(groups, tally.seen) fails identify.Overflow {}
-  expect tally.solve_groups(groups, 0.95) fails :numerical_failure
+  expect tally.solve_groups(groups, 3.84) fails :numerical_failure
 }
 
 // No tally is known to give both lines, so this report is put together by hand.

@@ -1,7 +1,7 @@
 // Judges each possible unseen count by how well the model fits the table that it would complete.
 //
 // The deviance of that table is lowest at the maximum-likelihood estimate, and rises on each side.
-// The interval has the counts whose deviance is within a chi-square cutoff of the lowest (Regal and
+// The interval has the counts whose deviance is within a cutoff of the lowest (Regal and
 // Hook, "Goodness-of-fit based confidence intervals for estimates of the size of a closed
 // population", 1984).
 
