@@ -104,6 +104,21 @@ test "the rivals are those of the plain rule" {
   expect tally.rivals() == plain_rivals(tally)
 }
 
+// Every pair attracts about as much as the others, so most of them tie, or nearly do.
+test "the rivals are those of the plain rule when the lists share a core of keys" {
+  set_time_limit(120s)
+  var rng = random.new(each(0..40))
+  (core, own, more) = (rng.between(2, 30), 4 << rng.below(7), rng.below(4))
+  reach = min(1.0, 0.7 + rng.float())
+  tally = unseen.count(List.filled_by(rng.between(5, 9), list => Source {
+    name: "{list}",
+    keys: List.filled_by(core, at => (-1, at)).filter(_ => rng.chance(reach))
+      + List.filled_by(own + rng.below(more + 1), at => (list, at)),
+  }))
+
+  expect tally.rivals() == plain_rivals(tally)
+}
+
 // Each list shares 20 keys with the next, and has 5 of its own. One key is on them all.
 fn chain(list_count: Size) -> Tally {
   unseen.count(List.filled_by(list_count, list => Source {
