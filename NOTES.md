@@ -58,7 +58,9 @@ None.
   `strong variation`, and then the pairs of the best rival so far with each kind. That best is
   chosen among the rivals without variation, leaving aside the model of every pair. The last two
   are skipped if it's independence, or if more than 60 lists have keys.
-- The default rivals for sixty lists of 30 keys take at most about 5 seconds.
+- The default rivals for sixty lists of 30 keys take at most about 5 seconds, and for 120 such lists
+  about 20, even if some keys are on all of them. A year of daily catches from 10,000 fish takes at
+  most about twice as long when some are shy as when they're alike.
 - A model that the overlaps only give a lower limit is identified. It stays among the fits, with no
   estimate and no upper limit.
 - If a model that's excluded as `not_identified` has an AIC below the best fit's, and doesn't tie

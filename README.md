@@ -79,9 +79,25 @@ limit are `none`.
   beyond its pairs and its variation. Members that no list could find are invisible to all of them.
   Two lists can't show their own dependence, so their interval rests on independence alone.
 - One model's pairs may link at most ten lists together, and a larger one is excluded by name.
-  There's no limit on the number of lists, but n of them have about n²/2 rivals. In our runs, 15
-  million keys on four lists took 3 s and 1.2 GB. The rivals for 365 short lists took 5 s, and for
-  1,000 they took 95 s, so pass `compare` your own models there.
+  There's no limit on the number of lists.
+
+## How long it takes
+n lists have about n²/2 default rivals, and fitting each one goes through every pattern that was
+seen. These are from our runs, and a slower machine may take two or three times as long.
+
+| Study | `compare()` |
+|-|-|
+| 15 million keys on four lists, with the counting | 3 s, and 1.2 GB |
+| Sixty lists of 30 keys, even if a few keys are on all of them | About 1 s, and at most 2 s |
+| 120 lists of 30 keys, with five on all of them | Under 1 s |
+| 365 lists of 30 keys | 2 to 3 s |
+| A year of daily catches from 10,000 fish, whether or not some are shy | 16 s |
+| 1,000 lists of 30 keys, or a million fish on sixty lists | About 30 s |
+
+So **it's still slow with many hundreds of lists, or with dozens of lists and very many patterns.**
+Pool the lists, or pass `compare` your own models. Variation also takes a few seconds longer on
+dozens of lists that each contain the next. From 4 to 60 lists, `rivals()` fits the models without
+variation to choose the best pairs, so those are fitted twice.
 
 ## When you doubt one list
 `tally.across_models_without("Bo", confidence: 0.9)` gives the total and limits across models that
@@ -124,8 +140,6 @@ strength s is fitted, and is never negative.
   lopsided tables that have 100,000 keys in some patterns and one in others. It can also happen
   when a limit is beyond 1e180, or the strength runs off toward infinity too slowly to follow. We've
   seen it with dozens of lists that each contain the next, and never in 8,800 studies of those fish.
-- **Time.** The default rivals for sixty lists of 30 keys took about a second. From 4 to 60 lists,
-  `rivals()` fits the models without variation to choose the best pairs, so those are fitted twice.
 
 ## What's proved, and what's tested
 Proved, for every call that returns, with or without variation:

@@ -8,25 +8,22 @@ const max_pairs_on_path = 10
 // A model, as its links in order, and what it gives.
 data Trial { links: List<(Int, Int)>, solution: profile.Solution }
 
-// Returns the links of each model that the search moves to, starting from independence.
-fn Tally.path(self, candidates: [(Int, Int)]) -> List<List<(Int, Int)>> {
-  // A pair has to lower the AIC by more than 2 ln(P), and AIC charges 2 for it.
-  least_gain = 2.0 * F64(candidates.size).ln() + 2.0
+// The sizes of two lists, and the number of keys on both.
+data Overlap { smaller: Int, larger: Int, on_both: Int }
 
-  // Each model's limits are where its deviance has risen by `least_gain`, as `could_gain` needs.
+data Candidate { link: (Int, Int), overlap: Overlap }
+
+// Returns the links of each model that the search moves to, starting from independence.
+fn Tally.path(self, links: [(Int, Int)]) -> List<List<(Int, Int)>> {
+  // A pair has to lower the AIC by more than 2 ln(P), and AIC charges 2 for it.
+  least_gain = 2.0 * F64(links.size).ln() + 2.0
+
   shared = @shared_keys()
+  candidates = links.map(((a, b)) => Candidate { link: (a, b), overlap: @overlap(a, b, shared) })
   var path = List<List<(Int, Int)>>()
   var current = Trial { links: [], solution: @solve([], least_gain) catch _ { return [] } }
   for _ in 0..max_pairs_on_path {
-    var trials = List<Trial>()
-    for (a, b) in candidates {
-      if current.links.has((a, b)) { continue }
-      if not @could_gain(current, a, b, shared[a][b], least_gain) { continue }
-      links = (current.links + [(a, b)]).sorted()
-      solution = @solve(links, least_gain) catch _ { continue }
-      trials.push(Trial { links, solution })
-    }
-
+    trials = @trials(current, candidates, least_gain)
     deviances = trials.map(trial => trial.solution.deviance)
     best = first_lowest(deviances, tie_margin(@seen)) else break
     if current.solution.deviance - deviances[best] <= least_gain { break }
@@ -37,23 +34,87 @@ fn Tally.path(self, candidates: [(Int, Int)]) -> List<List<(Int, Int)>> {
   path
 }
 
-// Returns false only if linking a and b can't lower the deviance by more than `least_gain`. That
-// saves fitting nearly all of the pairs.
-//
-// If one of them has no link yet, the new link lowers the deviance at each unseen count by just the
-// G statistic of their two lists. Suppose that's at most `least_gain` at both of the current
-// limits. Then it's no more between them, and the new deviance is lowest between them too, since
-// each of the two falls to one low point and then rises. With no upper limit, the lists share no
-// key, and their statistic only falls.
-fn Tally.could_gain(self, current: Trial, a: Int, b: Int, on_both: Int, least_gain: F64) -> Bool {
-  if [a, b].all(list => current.links.any(link => link.0 == list or link.1 == list)) { return true }
+// Fits the models with one more link that might be the next on the path, and returns them in the
+// order of that link. Nearly all of the links join two groups, and few of those have to be fitted.
+fn Tally.trials(self, current: Trial, candidates: [Candidate], least_gain: F64) -> List<Trial> {
+  claim every trial in result { trial.solution.deviance.is_finite() }
 
-  profile.Solution { low, high, .. } = current.solution
-  [low, high else low].any(unseen => {
-    together = @log_likelihood([@sizes[a] - on_both, @sizes[b] - on_both, on_both], unseen)
-    apart = @log_likelihood([@sizes[a]], unseen) + @log_likelihood([@sizes[b]], unseen)
-    2.0 * (together - apart) > least_gain
-  })
+  group_of = grouping.labels(@names.size, current.links)
+  groups = grouping.split(@sizes, current.links, @counts) else panic("it was fitted")
+  var curve = profile.Curve(groups, @counts.values())
+
+  // The likeliest go first, so that the others have the most to beat.
+  unseen = current.solution.unseen else current.solution.low
+  queue = candidates.sorted_by(candidate => -@gain(candidate.overlap, unseen))
+
+  // Of the links that join two groups, those with the same overlap tie, so only the first counts.
+  var settled = Set<Overlap>()
+  var trials = List<Trial>(), lowest = current.solution.deviance - least_gain
+  for Candidate { link: (a, b), overlap } in queue {
+    if current.links.has((a, b)) { continue }
+    joins_groups = group_of[a] != group_of[b]
+    if joins_groups and settled.has(overlap) { continue }
+
+    // This leaves room for a tie, and as much again for rounding.
+    target = lowest + 2.0 * tie_margin(@seen)
+    is_worth_fitting = not joins_groups
+      or (@could_reach(target, current.solution, edit curve, overlap) catch _ { true })
+    if is_worth_fitting {
+      links = (current.links + [(a, b)]).sorted()
+      solution = @solve(links, least_gain) catch _ { continue }
+      trials.push(Trial { links, solution })
+      lowest = min(lowest, solution.deviance)
+    }
+
+    if joins_groups { settled.add(overlap) }
+  }
+
+  trials.sorted_by(trial => trial.links)
+}
+
+// After looking at this many spans of the unseen count, it's quicker to fit the model.
+const max_spans = 200
+
+// Returns false only if a link that joins two groups can't bring the deviance down to `target`.
+//
+// The current deviance, the link's gain and the new deviance each fall to one low point as the
+// unseen count grows, and then rise. So on a span to one side of the current estimate, the new
+// deviance is at least the lesser of the current ones at its ends, less the greater of the gains
+// there. A span that this doesn't rule out is halved.
+fn Tally.could_reach(
+  self,
+  target: F64,
+  current: profile.Solution,
+  edit curve: profile.Curve,
+  overlap: Overlap,
+) -> Bool fails NotConverged {
+  // With no upper limit, the groups share no key, and the gain falls to 0 as the count grows.
+  (some(estimate), some(high)) = (current.unseen, current.high) else return false
+
+  // If the new deviance has risen by this count, it's no lower beyond it.
+  far = F64(@seen) + 2.0 * high
+  at_estimate = current.deviance - @gain(overlap, estimate)
+  at_far = curve.deviance(far) - @gain(overlap, far)
+  if at_estimate <= target or at_far <= at_estimate + tie_margin(@seen) { return true }
+
+  var spans: List<(F64, F64)> = [(0.0, estimate), (estimate, far)]
+  for _ in 0..max_spans {
+    (from, to) = spans.pop() else return false
+    most_gain = max(@gain(overlap, from), @gain(overlap, to))
+    if min(curve.deviance(from), curve.deviance(to)) - most_gain > target { continue }
+    middle = ((from.log1p() + to.log1p()) / 2.0).expm1()
+    spans.extend([(from, middle), (middle, to)])
+  }
+
+  true
+}
+
+// How much a link that joins two groups lowers the deviance, if this many are unseen. That's just
+// the G statistic of its two lists, whatever else they're linked to.
+fn Tally.gain(self, overlap: Overlap, unseen: F64) -> F64 {
+  Overlap { smaller, larger, on_both } = overlap
+  together = @log_likelihood([smaller - on_both, larger - on_both, on_both], unseen)
+  2.0 * (together - @log_likelihood([smaller], unseen) - @log_likelihood([larger], unseen))
 }
 
 // The sum of n ln(n / total) over these cells, and one more that has the rest of the population.
@@ -63,6 +124,12 @@ fn Tally.log_likelihood(self, cells: [Int], unseen: F64) -> F64 {
   total = F64(@seen) + unseen
   rest_part = if rest == 0.0 { 0.0 } else { -rest * (F64(found) / rest).log1p() }
   rest_part + cells.sum(n => if n == 0 { 0.0 } else { F64(n) * (F64(n) / total).ln() })
+}
+
+// `shared` is from `shared_keys`.
+fn Tally.overlap(self, a: Int, b: Int, shared: [List<Int>]) -> Overlap {
+  (one, other) = (@sizes[a], @sizes[b])
+  Overlap { smaller: min(one, other), larger: max(one, other), on_both: shared[a][b] }
 }
 
 // For each list and each later one, returns the number of keys that are on both.

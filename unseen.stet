@@ -8,5 +8,6 @@ import unicode
 import ./fitting/designs
 import ./fitting/groups as grouping
 import ./fitting/identify
+import ./fitting/loglinear { NotConverged }
 import ./fitting/profile
 import ./fitting/strength

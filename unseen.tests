@@ -63,6 +63,31 @@ fn scaled_tally(cells: [Int], scale: Int) -> Tally {
   Tally { names, sizes: grouping.list_sizes(names.size, counts), counts, seen: cells.sum() * scale }
 }
 
+test "the search never rules out a deviance that a link really reaches, whatever's linked already" {
+  var rng = random.new(each(0..300))
+  (list_count, density, most) = (rng.between(3, 6), rng.float(), 10.pow(rng.between(1, 6)))
+  tally = scaled_tally(
+    List.filled_by(1 << list_count, cell => {
+      if cell > 0 and rng.chance(density) { rng.between(1, 1 + rng.below(2) * most) } else { 0 }
+    }),
+    1,
+  )
+
+  pairs = pairs_of(List.filled_by(list_count, list => list))
+  links = rng.sample(pairs, rng.below(list_count))
+  current = tally.solve(links, 6.0) catch _ { return }
+  groups = grouping.split(tally.sizes, links, tally.counts) else panic("a small model")
+  var curve = profile.Curve(groups, tally.counts.values())
+  (group_of, shared) = (grouping.labels(list_count, links), tally.shared_keys())
+  margin = tie_margin(tally.seen)
+  for (a, b) in pairs.filter(((a, b)) => group_of[a] != group_of[b]) {
+    reached = (tally.solve(links + [(a, b)], 6.0) catch _ { continue }).deviance + margin
+    if reached < current.deviance {
+      expect tally.could_reach(reached, current, edit curve, tally.overlap(a, b, shared))
+    }
+  }
+}
+
 // Scaling a table scales its deviances, so it keeps its ties. They're read from the small table,
 // where they're easy to tell from real differences.
 test "at any size, fits that tie are in the order given, and the rest are in order of AIC" {

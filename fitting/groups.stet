@@ -54,10 +54,15 @@ pub fn split(sizes: [Int], links: [(Int, Int)], counts: Map<List<Bool>, Int>) ->
 
 // Has the lists of each group, in the order of `split`.
 pub fn members_of(list_count: Size, links: [(Int, Int)]) -> Map<Int, List<Int>> {
+  group_of = labels(list_count, links)
+  List.filled_by(list_count, list => list).group_by(list => group_of[list])
+}
+
+// Returns a number for each list, which is the same for those in one group.
+pub fn labels(list_count: Size, links: [(Int, Int)]) -> List<Int> {
   var linked = UnionFind.new()
   for (first, second) in links { _ = linked.union(first, second) }
-  labels = linked.labels(list_count)
-  List.filled_by(list_count, list => list).group_by(list => labels[list])
+  linked.labels(list_count)
 }
 
 fn table_of(members: [Int], counts: Map<List<Bool>, Int>) -> List<Int> {

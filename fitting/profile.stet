@@ -89,6 +89,20 @@ pub fn cutoff_for(confidence: F64) -> F64 {
   2.0 * root * root
 }
 
+// A model's deviance at any unseen count. `known` has those so far, by the bits of their count.
+pub type Curve { profile: Profile, known: Map<u64, F64> }
+
+pub fn Curve.new(groups: [Group], counts: [Int]) -> Curve {
+  Curve { profile: Profile(groups, counts), known: Map() }
+}
+
+pub fn Curve.deviance(edit self, unseen: F64) -> F64 fails NotConverged {
+  if @known.get(unseen.bits()) is some(deviance) { return deviance }
+  deviance = finite(@profile.deviance(unseen))
+  @known[unseen.bits()] = deviance
+  deviance
+}
+
 // `exact_fit` is the sum of n ln n over the patterns' counts.
 type Profile { parts: List<Part>, seen: F64, exact_fit: F64 }
 
