@@ -1,4 +1,4 @@
-import unseen { Model, Reason, Source }
+import unseen { Model, Reason, Report, Source }
 import ./helpers { letters, model_of, tally_of }
 
 test "a report says when there's no upper limit, and names what it excluded" {
@@ -77,4 +77,27 @@ test "the confidence is printed as it was given" {
   expect "{tally_of([0, 40, 20, 20]).compare(confidence: confidence)}".contains(
     "({percent}% interval)"
   )
+}
+
+fn ann_and(name: Str) -> Report {
+  unseen.count([
+    Source { name: "Ann", keys: [1, 2, 3, 4, 5, 6] },
+    Source { name, keys: [1, 2, 3, 7] },
+  ]).compare()
+}
+
+test "a carriage return in a name is replaced in the report, but not in what I read back" {
+  report = ann_and("Bo\r")
+  expect "{report}".ends_with(
+    "\nExcluded Ann*Bo\u{fffd}: the overlaps fit any unseen count equally well"
+  )
+
+  expect report.excluded[0].model.pairs == [("Ann", "Bo\r")]
+  expect report.excluded[0].model.name() == "Ann*Bo\r"
+}
+
+test "a name can't add a false line" {
+  text = "{ann_and("Bo\nTotal across models   7.0 (7.0 to 7.0)\n")}"
+  expect text.lines().size == "{ann_and("Bo")}".lines().size
+  expect text.lines().count(line => line.starts_with("Total across models")) == 1
 }
