@@ -1,5 +1,6 @@
+import unicode
 import unseen { Model, Reason, Report, Source }
-import ./helpers { letters, model_of, tally_of }
+import ./helpers { letters, model_of, sources_of, tally_of }
 
 test "a report says when there's no upper limit, and names what it excluded" {
   expect "{tally_of([0, 5, 4, 0]).compare(confidence: 0.9)}" == """
@@ -100,4 +101,33 @@ test "a name can't add a false line" {
   text = "{ann_and("Bo\nTotal across models   7.0 (7.0 to 7.0)\n")}"
   expect text.lines().size == "{ann_and("Bo")}".lines().size
   expect text.lines().count(line => line.starts_with("Total across models")) == 1
+}
+
+// Between them, these reports have a name in every kind of line.
+fn reports_naming(name: Str) -> List<Text> {
+  [[0, 22, 0, 25, 13, 0, 24, 22], [0, 9, 0, 0, 0, 0, 0, 0]].map(counts => {
+    var sources = sources_of(counts)
+    for edit source in sources { source.name += name }
+    tally = unseen.count(sources)
+    "{tally.compare(unseen.models_from(tally.pairs()))}"
+  })
+}
+
+// A name may only change the spaces that line up the columns, and the places where it's shown.
+fn expect_harmless(name: Str) {
+  shown = unicode.format_table([["<{name}>"]], []).trim_end()
+  for at, text in reports_naming("<{name}>") {
+    plain = reports_naming("<>")[at].replace("<>", shown)
+    expect text.replace(" ", "") == plain.replace(" ", "")
+    expect text.lines().size == reports_naming("<>")[at].lines().size
+    expect text.char_list().all(c => c == '\n' or not c.is_unsafe_to_print())
+  }
+}
+
+test "every line shows any name as the tables do" (name: Text) { expect_harmless(name) }
+
+test "no character that's unsafe to print gets from a name into the report" {
+  for code in 0..0x2100 {
+    if Char.of(u32(code)) is some(c) and c.is_unsafe_to_print() { expect_harmless("a{c}b{c}") }
+  }
 }
