@@ -24,6 +24,7 @@ None.
 12. Asking for the answer without a list changes neither the tally nor any other answer.
 13. I'm never given an upper limit across models when a rival was excluded for having too many lists.
 14. The answer without a list never has an upper limit that the number seen has already passed.
+15. No list's name can add a line to the printed report, or put a control character in it.
 
 ## Other rules
 - A model may have mild or strong variation, and has none unless I say so. It multiplies each
@@ -75,6 +76,8 @@ None.
 - Excluded models stay in the order given.
 - A fit's dependences give each pair once, with its lists in the order that they were counted.
 - Estimates and limits aren't rounded to whole numbers. The printed report shows one decimal place.
+- Every line of the printed report shows a control character in a name as U+FFFD. The names that my
+  program reads back, `Model.name()` and the failures' messages among them, are as I gave them.
 - The printed report has `Total across models` straight after `Unseen across models`. Any line that
   explains a missing upper limit follows both, and the one about too many lists is last. A report
   with no fit has none of these lines.

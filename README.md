@@ -202,7 +202,7 @@ slower and simpler code for the same job:
   that leaving out an empty list gives exactly the report's answer across models.
 - The lists' sizes, which every fit uses, with or without a doubted list.
 - Which models `rivals()` chooses, each pair's ratio, the limit of ten linked lists, and the printed
-  report.
+  report, including that no list's name can add a line or a control character to it.
 
 Checked at run time: indexes, integer overflow, and that a confidence is between 0 and 1, which all
 panic (`Confidence.of(x)` tests one from outside). A model is excluded as a `numerical_failure` if

@@ -7,21 +7,13 @@ pub Estimate is Shown {
   fn text(self) -> Text { figure_text(@unseen, @unseen_low, @unseen_high) }
 }
 
-// Prints the best answer, a table of the rival models, and those that were excluded.
+// Prints the best answer, a table of the rival models, and those that were excluded. Every section
+// goes through `format_table`, which replaces any control character in a list's name.
 pub Report is Shown {
   fn text(self) -> Text {
     var sections: List<Text> = [@summary()]
     if not @fits.is_empty() { sections.push(@table_of_fits()) }
-    if not @excluded.is_empty() {
-      sections.push(
-        @excluded
-          .map(exclusion => {
-            "Excluded {exclusion.model.name()}: {exclusion.reason.explanation}"
-          })
-          .join("\n")
-      )
-    }
-
+    if not @excluded.is_empty() { sections.push(@exclusions()) }
     sections.join("\n\n")
   }
 }
@@ -74,6 +66,14 @@ fn Report.table_of_fits(self) -> Text {
   }
 
   unicode.format_table(rows, [:left, :left, :right, :right]).trim_end()
+}
+
+fn Report.exclusions(self) -> Text {
+  rows: List<List<Text>> = @excluded.map(exclusion => {
+    ["Excluded {exclusion.model.name()}: {exclusion.reason.explanation}"]
+  })
+
+  unicode.format_table(rows, []).trim_end()
 }
 
 fn Estimate.total_text(self) -> Text { figure_text(@total(), @total_low(), @total_high()) }
