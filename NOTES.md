@@ -22,7 +22,8 @@ None.
     would have if there were no such thing.
 11. Leaving out an empty list gives the same answer as the default report's across models.
 12. Asking for the answer without a list changes neither the tally nor any other answer.
-13. I'm never given an upper limit across models when a rival was excluded for having too many lists.
+13. I'm never given an upper limit across models when a rival was excluded for having too many
+    lists.
 14. The answer without a list never has an upper limit that the number seen has already passed.
 15. No list's name can add a line to the printed report, or put a control character in it.
 

@@ -88,7 +88,7 @@ seen. These are from our runs, and a slower machine may take two or three times 
 | Study | `compare()` |
 |-|-|
 | 15 million keys on four lists, with the counting | 3 s, and 1.2 GB |
-| Sixty lists of 30 keys, even if a few keys are on all of them | About 1 s, and at most 2 s |
+| Sixty lists of 30 keys, even if a few keys are on all of them | About 1 s, and seldom over 2 |
 | 120 lists of 30 keys, with five on all of them | Under 1 s |
 | 365 lists of 30 keys | 2 to 3 s |
 | A year of daily catches from 10,000 fish, whether or not some are shy | 16 s |
@@ -194,8 +194,8 @@ slower and simpler code for the same job:
   lists, with and without variation.
 - That 95% intervals hold the truth about 95% of the time, in simulated studies of three lists under
   the right model. The interval across models is checked on twelve lists with three dependent pairs,
-  and on the studies of fish above. Two catches with few overlaps, and the lower limit of up to eight
-  lists with none, are checked against exact chances.
+  and on the studies of fish above. Two catches with few overlaps, and the lower limit of up to
+  eight lists with none, are checked against exact chances.
 - The search for rivals, which is checked against a plain version that fits every pair in every
   round, and that empty lists change no default rival, estimate or limit.
 - That the answer without a list matches counting the others again, to within rounding error, and

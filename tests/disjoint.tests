@@ -40,7 +40,7 @@ fn coverage(population: Int, size: Int) -> F64 {
 
 expect (100.0 * coverage(1000, 43)).to_fixed(1) == "96.7"
 
-test "however few overlaps are expected, the interval holds the truth about 90% of the time or more" {
+test "however few overlaps are expected, about 90% of intervals or more hold the truth" {
   (size, tenths) = (each(10, 43, 140), each(1..=60))
   population = 10 * size * size / tenths
   if population >= 4 * size { expect coverage(population, size) >= 0.88 }
