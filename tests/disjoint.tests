@@ -14,6 +14,12 @@ test "two catches with no overlap have a lower limit that's further out" {
   expect "{two_catches(43, 0, 0.8)}" == "no estimate (at least 760.4, no upper limit)"
 }
 
+test "if only the doubted list overlaps, the others' lower limit is for the confidence asked for" {
+  (confidence, low) = each((0.99, "302.9"), (0.8, "756.4"))
+  answer = tally_of([0, 40, 36, 0, 4, 3, 7, 0]).across_models_without("C", confidence)
+  expect "{answer}" == "no estimate (at least {low}, no upper limit)"
+}
+
 test "one key on two lists keeps the usual limits, even for a model that has no upper one" {
   expect "{two_catches(43, 1)}" == "1764.0 (368.6 to 31612.1)"
   expect "{fit_of(tally_of([0, 20, 30, 10]), Model { variation: :mild }).estimate}"

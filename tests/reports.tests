@@ -1,4 +1,4 @@
-import unseen { Fit, Model, Source }
+import unseen { Exclusion, Fit, Model, Source }
 import ./helpers { is_about, model_of, tally_of }
 
 // The hepatitis A outbreak in Chao and others, "The applications of capture-recapture models to
@@ -46,6 +46,30 @@ test "the caller can choose the models and the confidence" {
   expect report.fits.size == 1 and report.confidence == 0.8
   expect tally.fit(model_of("CA"), 0.8) == :fitted(report.fits[0])
   expect tally.compare([Model {}, model_of("AZ")]) fails :unknown_list("Z")
+}
+
+test "an empty list of models doesn't stand for the default rivals" {
+  report = tally_of([0, 20, 30, 10]).compare(List<Model>())
+  expect report.fits.is_empty() and report.excluded.is_empty()
+  expect "{report}" == """
+    Seen    60
+    Unseen  no estimate (at least 0.0, no upper limit)
+    Total   no estimate (at least 60.0, no upper limit)
+    """
+}
+
+test "a list that's given twice is paired with its copy, and adds nothing to the answer" {
+  tally = tally_of([0, 0, 0, 20, 30, 0, 0, 10])
+  report = tally.compare()
+  expect report.fits[0].model.name() == "A*B" and "{report.best()}" == "60.0 (24.1 to 145.4)"
+  expect "{report.across_models()}" == "60.0 (24.1 to 145.4)"
+  expect report.excluded == ["AB AC", "AB BC", "AB AC BC"].map(pairs => Exclusion {
+    model: model_of(pairs),
+    reason: :not_identified,
+  })
+
+  expect "{tally.across_models_without("B")}" == "60.0 (24.1 to 145.4)"
+  expect "{tally.across_models_without("C")}" == "no estimate (at least 0.0, no upper limit)"
 }
 
 test "with nothing to go on, the population is only known to be at least what was seen" {

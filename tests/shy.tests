@@ -195,3 +195,19 @@ test "my own models only lose the upper limit if one of them has variation" {
   expect "{tally.compare([Model {}, Model { variation: :mild }]).across_models()}"
     == "672.7 (at least 596.6, no upper limit)"
 }
+
+test "if my only model is excluded for too many lists, the report has no lines across models" {
+  expect "{unseen.count(many_lists(61)).compare([Model { variation: :mild }])}" == """
+    Seen    2135
+    Unseen  no estimate (at least 0.0, no upper limit)
+    Total   no estimate (at least 2135.0, no upper limit)
+
+    Excluded mild variation: variation can't be fitted to more than 60 lists with keys
+    """
+}
+
+test "leaving out one of sixty-one lists gives an upper limit again" {
+  set_time_limit(120s)
+  answer = unseen.count(many_lists(61)).across_models_without("60")
+  expect answer.seen == 2135 and "{answer}" == "699.9 (620.4 to 785.1)"
+}

@@ -20,6 +20,21 @@ test "a key that's repeated on one list isn't an overlap" {
   expect tally.seen == 2 and not tally.has_overlap()
 }
 
+type Kind = typo | gap
+data Defect { page: Int, kind: Kind }
+
+fn defects(kind: Kind, pages: [Int]) -> List<Defect> { pages.map(page => Defect { page, kind }) }
+
+test "keys that are records are the same only if all their fields are" {
+  tally = unseen.count([
+    Source { name: "Ann", keys: defects(:typo, [1, 2, 3, 4, 5, 6]) },
+    Source { name: "Bo", keys: defects(:typo, [1, 2, 3]) + defects(:gap, [4, 5]) },
+  ])
+
+  expect tally.seen == 8 and tally.count_of([true, true]) == 3
+  expect "{tally.compare().across_models()}" == "2.0 (0.0 to 16.7)"
+}
+
 test "two lists can't share a name" {
   sources = ["A", "B", "A"].map(name => Source { name, keys: [1] })
   expect unseen.count(sources) fails RepeatedName { name: "A" }

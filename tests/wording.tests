@@ -97,6 +97,15 @@ test "a carriage return in a name is replaced in the report, but not in what I r
   expect report.excluded[0].model.name() == "Ann*Bo\r"
 }
 
+test "a failure's message has a name just as I gave it" {
+  tally = tally_of([0, 20, 30, 10])
+  without = "{tally.across_models_without("Bo\r")}" catch e { "{e}" }
+  expect without == "no list is named Bo\r"
+
+  compared = "{tally.compare([Model { pairs: [("A", "Bo\r")] }])}" catch e { "{e}" }
+  expect compared == "a model refers to Bo\r, but no list has that name"
+}
+
 test "a name can't add a false line" {
   text = "{ann_and("Bo\nTotal across models   7.0 (7.0 to 7.0)\n")}"
   expect text.lines().size == "{ann_and("Bo")}".lines().size
