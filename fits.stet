@@ -45,7 +45,7 @@ pub fn Tally.fit(self, model: Model, confidence: Confidence = 0.95) -> Outcome f
       and (@has_overlap() or fit.estimate.unseen_high is none)
   }
 
-  // A model is only called unidentified, or given a number, if the search has finished and says so.
+  // A model is only called unidentified, or given a number, if the check has finished and says so.
   claim if succeeds and model.variation is none {
     (result is :excluded(exclusion) and exclusion.reason == :not_identified)
       == (last identify.freedom returned found and @is_flat(found))
@@ -77,11 +77,7 @@ pub fn Tally.fit(self, model: Model, confidence: Confidence = 0.95) -> Outcome f
   }
 
   links = model.links(@names)
-  cutoff = @cutoff(confidence)
-  solution = match model.variation {
-    none => @solve(links, cutoff)
-    some(kind) => @solve_varied(links, kind, cutoff)
-  } catch reason {
+  solution = @solve(@lay_out(links, model.variation), @cutoff(confidence)) catch reason {
     return :excluded(Exclusion { model, reason })
   }
 
@@ -114,64 +110,51 @@ fn Tally.aic(self, deviance: F64, links: [(Int, Int)], variation: Variation?) ->
   deviance + 2.0 * F64(1 + @names.size + links.size + Int(variation is not none))
 }
 
-// Works out the AIC of a model that `fit` has excluded as `not_identified`.
-fn Tally.unidentified(self, model: Model) -> Unidentified fails BadPair {
-  claim fails == not model.is_valid_for(@names)
-  claim if succeeds { result.model == model }
+// A model's lists, arranged for fitting. It only has a `design` if it has variation.
+data Layout { groups: List<grouping.Group>, design: designs.Design? = none }
 
-  links = model.links(@names)
-  groups = grouping.split(@sizes, links, @counts) else panic("`fit` split it")
-
-  // If this fit fails, the model might match the counts exactly. Assuming so can only widen the
-  // interval across models, where leaving it out could give a limit that the lists don't support.
-  deviance = match model.variation {
-    none => profile.flat_deviance(groups, @counts.values())
-    some(kind) => profile.varied_flat_deviance(@design(links, kind))
-  } catch _ {
-    0.0
-  }
-
-  Unidentified { model, aic: @aic(deviance, links, model.variation) }
-}
-
-fn Tally.solve(self, links: [(Int, Int)], cutoff: F64) -> profile.Solution fails Reason {
+// Splits a model's links into groups, or fails if the model is too large to fit.
+fn Tally.lay_out(self, links: [(Int, Int)], variation: Variation?) -> Layout fails Reason {
+  if variation is not none and not @can_fit_variation() { fail :too_many_lists }
   groups = grouping.split(@sizes, links, @counts) else fail :too_many_linked
-  @solve_groups(groups, cutoff)
+  kind = variation else return Layout { groups }
+  design = designs.lay_out(@sizes, links, @counts, kind.offset) else fail :too_many_linked
+  Layout { groups, design }
 }
 
+// If this is false, every model with variation is excluded as `too_many_lists`.
+fn Tally.can_fit_variation(self) -> Bool { @lists_with_keys().size <= designs.max_lists }
+
+// Finds the estimate, and the limits at which the deviance has risen by `cutoff`.
+fn Tally.solve(self, layout: Layout, cutoff: F64) -> profile.Solution fails Reason {
+  design = layout.design else return @solve_groups(layout.groups, cutoff)
+  var leeway = strength.leeway(design) catch _ { fail :numerical_failure }
+  leeway.freedom = @identified(leeway.freedom)
+
+  // This comes second, so that a model that allows any count is never called a numerical failure.
+  plain = @solve_groups(layout.groups, cutoff) catch _ { fail :numerical_failure }
+  profile.solve_varied(design, leeway, plain, cutoff) catch _ { fail :numerical_failure }
+}
+
+// Solves for the model's pairs alone, without any variation.
 fn Tally.solve_groups(self, groups: [grouping.Group], cutoff: F64) -> profile.Solution
     fails Reason {
   claim fails :not_identified == (last identify.freedom returned found and @is_flat(found))
   claim if succeeds { last identify.freedom returned found and not @is_flat(found) }
   claim if fails { fails :not_identified or fails :numerical_failure }
 
-  var freedom = identify.freedom(groups, @seen) catch _ { fail :numerical_failure }
-
-  // The search above finds this too. It's said again so that the rule's proof needn't follow it.
-  if not @has_overlap() { freedom.can_grow = true }
-  if freedom.can_grow and freedom.can_vanish { fail :not_identified }
-
+  found = identify.freedom(groups, @seen) catch _ { fail :numerical_failure }
+  freedom = @identified(found)
   profile.solve(groups, @counts.values(), freedom, cutoff) catch _ { fail :numerical_failure }
 }
 
-fn Tally.solve_varied(self, links: [(Int, Int)], kind: Variation, cutoff: F64) -> profile.Solution
-    fails Reason {
-  if @lists_with_keys().size > designs.max_lists { fail :too_many_lists }
-  groups = grouping.split(@sizes, links, @counts) else fail :too_many_linked
-  design = @design(links, kind)
-  var leeway = strength.leeway(design) catch _ { fail :numerical_failure }
-
-  // As in `solve_groups`, this is only said again for the proof.
-  if not @has_overlap() { leeway.freedom.can_grow = true }
-  if leeway.freedom.can_grow and leeway.freedom.can_vanish { fail :not_identified }
-
-  plain = @solve_groups(groups, cutoff) catch _ { fail :numerical_failure }
-  profile.solve_varied(design, leeway, plain, cutoff) catch _ { fail :numerical_failure }
-}
-
-// The links mustn't join too many lists.
-fn Tally.design(self, links: [(Int, Int)], kind: Variation) -> designs.Design {
-  designs.lay_out(@sizes, links, @counts, kind.offset) else panic("they were split already")
+// Returns what the unseen count is free to do, or fails if it can both grow and vanish.
+fn Tally.identified(self, found: identify.Freedom) -> identify.Freedom fails Reason {
+  // With no overlap, `found` already says that the count can grow. Saying it again lets us prove
+  // that there's no upper limit, without a proof of the simplex method that found it.
+  can_grow = found.can_grow or not @has_overlap()
+  if can_grow and found.can_vanish { fail :not_identified }
+  identify.Freedom { ..found, can_grow }
 }
 
 // Every unseen count fits equally well.
@@ -179,14 +162,35 @@ spec fn Tally.is_flat(self, freedom: identify.Freedom) -> Bool {
   freedom.can_vanish and (freedom.can_grow or not @has_overlap())
 }
 
+// Works out the AIC of a model that `fit` has excluded as `not_identified`. Only a report needs it,
+// so `fit` doesn't spend the time.
+fn Tally.unidentified(self, model: Model) -> Unidentified fails BadPair {
+  claim fails == not model.is_valid_for(@names)
+  claim if succeeds { result.model == model }
+
+  links = model.links(@names)
+  layout = @lay_out(links, model.variation) catch _ {
+    panic("a model that's too large is excluded for that, and not as `not_identified`")
+  }
+
+  // If this fit fails, the model might match the counts exactly. Assuming so can only widen the
+  // interval across models, where leaving it out could give a limit that the lists don't support.
+  deviance = match layout.design {
+    none => profile.flat_deviance(layout.groups, @counts.values())
+    some(design) => profile.varied_flat_deviance(design)
+  } catch _ {
+    0.0
+  }
+
+  Unidentified { model, aic: @aic(deviance, links, model.variation) }
+}
+
 fn Tally.overlap_ratio(self, a: Int, b: Int, estimate: Estimate) -> F64? {
-  var on_a = 0, on_b = 0, on_both = 0
+  if @sizes[a] == 0 or @sizes[b] == 0 { return none }
+  var on_both = 0
   for pattern, count in @counts {
-    if pattern[a] { on_a += count }
-    if pattern[b] { on_b += count }
     if pattern[a] and pattern[b] { on_both += count }
   }
 
-  if on_a == 0 or on_b == 0 { return none }
-  F64(on_both) * (try estimate.total()) / (F64(on_a) * F64(on_b))
+  F64(on_both) * (try estimate.total()) / (F64(@sizes[a]) * F64(@sizes[b]))
 }

@@ -5,8 +5,8 @@ part of unseen
 
 const max_pairs_on_path = 10
 
-// A model, as its links in order, and what it gives.
-data Trial { links: List<(Int, Int)>, solution: profile.Solution }
+// A model, as its links in order and their groups, and what it gives.
+data Trial { links: List<(Int, Int)>, groups: List<grouping.Group>, solution: profile.Solution }
 
 // The sizes of two lists, and the number of keys on both.
 data Overlap { smaller: Int, larger: Int, on_both: Int }
@@ -21,7 +21,7 @@ fn Tally.path(self, links: [(Int, Int)]) -> List<List<(Int, Int)>> {
   shared = @shared_keys()
   candidates = links.map(((a, b)) => Candidate { link: (a, b), overlap: @overlap(a, b, shared) })
   var path = List<List<(Int, Int)>>()
-  var current = Trial { links: [], solution: @solve([], least_gain) catch _ { return [] } }
+  var current = @trial([], least_gain) catch _ { return [] }
   for _ in 0..max_pairs_on_path {
     trials = @trials(current, candidates, least_gain)
     deviances = trials.map(trial => trial.solution.deviance)
@@ -40,8 +40,7 @@ fn Tally.trials(self, current: Trial, candidates: [Candidate], least_gain: F64) 
   claim every trial in result { trial.solution.deviance.is_finite() }
 
   group_of = grouping.labels(@names.size, current.links)
-  groups = grouping.split(@sizes, current.links, @counts) else panic("it was fitted")
-  var curve = profile.Curve(groups, @counts.values())
+  var curve = profile.Curve(current.groups, @counts.values())
 
   // The likeliest go first, so that the others have the most to beat.
   unseen = current.solution.unseen else current.solution.low
@@ -60,16 +59,20 @@ fn Tally.trials(self, current: Trial, candidates: [Candidate], least_gain: F64) 
     is_worth_fitting = not joins_groups
       or (@could_reach(target, current.solution, edit curve, overlap) catch _ { true })
     if is_worth_fitting {
-      links = (current.links + [(a, b)]).sorted()
-      solution = @solve(links, least_gain) catch _ { continue }
-      trials.push(Trial { links, solution })
-      lowest = min(lowest, solution.deviance)
+      trial = @trial((current.links + [(a, b)]).sorted(), least_gain) catch _ { continue }
+      lowest = min(lowest, trial.solution.deviance)
+      trials.push(trial)
     }
 
     if joins_groups { settled.add(overlap) }
   }
 
   trials.sorted_by(trial => trial.links)
+}
+
+fn Tally.trial(self, take links: List<(Int, Int)>, least_gain: F64) -> Trial fails Reason {
+  layout = @lay_out(links, none)
+  Trial { links, solution: @solve(layout, least_gain), groups: layout.groups }
 }
 
 // After looking at this many spans of the unseen count, it's quicker to fit the model.

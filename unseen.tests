@@ -75,15 +75,14 @@ test "the search never rules out a deviance that a link really reaches, whatever
 
   pairs = pairs_of(List.filled_by(list_count, list => list))
   links = rng.sample(pairs, rng.below(list_count))
-  current = tally.solve(links, 6.0) catch _ { return }
-  groups = grouping.split(tally.sizes, links, tally.counts) else panic("a small model")
-  var curve = profile.Curve(groups, tally.counts.values())
+  current = tally.trial(links, 6.0) catch _ { return }
+  var curve = profile.Curve(current.groups, tally.counts.values())
   (group_of, shared) = (grouping.labels(list_count, links), tally.shared_keys())
   margin = tie_margin(tally.seen)
   for (a, b) in pairs.filter(((a, b)) => group_of[a] != group_of[b]) {
-    reached = (tally.solve(links + [(a, b)], 6.0) catch _ { continue }).deviance + margin
-    if reached < current.deviance {
-      expect tally.could_reach(reached, current, edit curve, tally.overlap(a, b, shared))
+    reached = (tally.trial(links + [(a, b)], 6.0) catch _ { continue }).solution.deviance + margin
+    if reached < current.solution.deviance {
+      expect tally.could_reach(reached, current.solution, edit curve, tally.overlap(a, b, shared))
     }
   }
 }
