@@ -1,4 +1,4 @@
-// The models that can be fitted, and sets of them to compare.
+// The models that can be fitted, and ways to list them. rivals.stet chooses the default ones.
 
 part of unseen
 
@@ -96,64 +96,4 @@ pub fn models_from(pairs: [Pair], most: Size? = none) -> List<Model> {
   }
 
   open.sorted_by(model => model.pairs.size) + full
-}
-
-// Every choice of pairs makes 64 models for this many lists, and 1,024 for one more.
-const max_lists_for_every_model = 4
-
-// With fewer lists, variation can't be told from dependent pairs.
-const min_lists_for_variation = 4
-
-// The models that `compare` tries unless it's given others. For up to four lists, that's every
-// choice of pairs. For more, it's independence, each single pair, (up to ten lists) all the pairs
-// at once, and then the models that a search finds by adding one pair at a time. From four lists
-// on, each kind of variation follows: alone, and then with the best of those choices of pairs.
-// Empty lists are left out, so that they can't change the answer.
-pub fn Tally.rivals(self) -> List<Model> {
-  lists = @lists_with_keys()
-  var models = @rivals_without_variation(lists)
-  if lists.size < min_lists_for_variation { return models }
-
-  // The model of every pair can mimic variation, so it's often the best just when there is some.
-  pair_count = lists.size * (lists.size - 1) / 2
-  pairs = if lists.size > designs.max_lists {
-    List<Pair>()
-  } else {
-    @best_of(models.filter(model => model.pairs.size < pair_count))?.pairs else []
-  }
-
-  for kind in Variation.all { models.push(Model { variation: kind }) }
-  if pairs.is_empty() { return models }
-  for kind in Variation.all { models.push(Model { pairs, variation: kind }) }
-  models
-}
-
-fn Tally.rivals_without_variation(self, lists: [Int]) -> List<Model> {
-  links = pairs_of(lists)
-  pairs = @named(links)
-  if lists.size <= max_lists_for_every_model { return models_from(pairs) }
-
-  var models = models_from(pairs, most: 1)
-  if lists.size <= grouping.max_group_size { models.push(Model { pairs }) }
-  for step in @path(links) { models.push_unique(Model { pairs: @named(step) }) }
-  models
-}
-
-// Returns the model that a report on these would put first, or none if they're all excluded.
-fn Tally.best_of(self, models: [Model]) -> Model? {
-  var fits = List<Fit>()
-  for model in models {
-    outcome = @fit(model) catch _ { panic("a rival's pairs are the tally's own") }
-    if outcome is :fitted(fit) { fits.push(fit) }
-  }
-
-  fits[try first_lowest(fits.map(fit => fit.aic), tie_margin(@seen))].model
-}
-
-fn Tally.lists_with_keys(self) -> List<Int> {
-  List.filled_by(@names.size, list => list).filter(list => @sizes[list] > 0)
-}
-
-fn Tally.named(self, links: [(Int, Int)]) -> List<Pair> {
-  links.map(((a, b)) => (@names[a], @names[b]))
 }

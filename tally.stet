@@ -122,6 +122,11 @@ fn patterns_by_key<K: Key + Copy>(sources: [Source<K>]) -> Map<K, Pattern> {
 // Returns the number of keys that are on exactly the lists that the pattern marks.
 pub fn Tally.count_of(self, pattern: [Bool]) -> Int { @counts.get(pattern) else 0 }
 
+// Returns the positions of the lists that aren't empty.
+fn Tally.lists_with_keys(self) -> List<Int> {
+  List.filled_by(@names.size, list => list).filter(list => @sizes[list] > 0)
+}
+
 // Whether some key is on two lists or more.
 pub fn Tally.has_overlap(self) -> Bool {
   claim result == any pattern, _ in @counts {

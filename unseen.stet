@@ -2,7 +2,7 @@
 
 pub module
 
-part tally, models, path, estimates, fits, ranking, reports, doubts, wording
+part tally, models, rivals, screening, estimates, fits, ranking, reports, doubts, wording
 
 import unicode
 import ./fitting/designs

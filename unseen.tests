@@ -77,12 +77,13 @@ test "the search never rules out a deviance that a link really reaches, whatever
   links = rng.sample(pairs, rng.below(list_count))
   current = tally.trial(links, 6.0) catch _ { return }
   var curve = profile.Curve(current.groups, tally.counts.values())
-  (group_of, shared) = (grouping.labels(list_count, links), tally.shared_keys())
+  group_of = grouping.labels(list_count, links)
   margin = tie_margin(tally.seen)
-  for (a, b) in pairs.filter(((a, b)) => group_of[a] != group_of[b]) {
-    reached = (tally.trial(links + [(a, b)], 6.0) catch _ { continue }).solution.deviance + margin
+  joining = pairs.filter(((a, b)) => group_of[a] != group_of[b])
+  for Candidate { link, overlap } in tally.candidates(joining) {
+    reached = (tally.trial(links + [link], 6.0) catch _ { continue }).solution.deviance + margin
     if reached < current.solution.deviance {
-      expect tally.could_reach(reached, current.solution, edit curve, tally.overlap(a, b, shared))
+      expect tally.could_reach(reached, current.solution, edit curve, overlap)
     }
   }
 }
