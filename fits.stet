@@ -53,14 +53,14 @@ pub fn Tally.fit(self, model: Model, confidence: Confidence = 0.95) -> Outcome f
 
   claim if succeeds and model.variation is not none {
     (result is :excluded(exclusion) and exclusion.reason == :not_identified)
-      == (last strength.leeway returned found and @is_flat(found.freedom))
+      == (last identify_variation.leeway returned found and @is_flat(found.freedom))
   }
 
   claim if succeeds and result is :fitted(_) {
     if model.variation is none {
       last identify.freedom returned found and not @is_flat(found)
     } else {
-      last strength.leeway returned found and not @is_flat(found.freedom)
+      last identify_variation.leeway returned found and not @is_flat(found.freedom)
     }
   }
 
@@ -128,12 +128,12 @@ fn Tally.can_fit_variation(self) -> Bool { @lists_with_keys().size <= designs.ma
 // Finds the estimate, and the limits at which the deviance has risen by `cutoff`.
 fn Tally.solve(self, layout: Layout, cutoff: F64) -> profile.Solution fails Reason {
   design = layout.design else return @solve_groups(layout.groups, cutoff)
-  var leeway = strength.leeway(design) catch _ { fail :numerical_failure }
+  var leeway = identify_variation.leeway(design) catch _ { fail :numerical_failure }
   leeway.freedom = @identified(leeway.freedom)
 
   // This comes second, so that a model that allows any count is never called a numerical failure.
   plain = @solve_groups(layout.groups, cutoff) catch _ { fail :numerical_failure }
-  profile.solve_varied(design, leeway, plain, cutoff) catch _ { fail :numerical_failure }
+  profile.solve_with_variation(design, leeway, plain, cutoff) catch _ { fail :numerical_failure }
 }
 
 // Solves for the model's pairs alone, without any variation.
@@ -177,7 +177,7 @@ fn Tally.unidentified(self, model: Model) -> Unidentified fails BadPair {
   // interval across models, where leaving it out could give a limit that the lists don't support.
   deviance = match layout.design {
     none => profile.flat_deviance(layout.groups, @counts.values())
-    some(design) => profile.varied_flat_deviance(design)
+    some(design) => profile.flat_deviance_with_variation(design)
   } catch _ {
     0.0
   }

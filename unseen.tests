@@ -24,7 +24,7 @@ test "a tally without one list is that of the others, counted alone" (lists: [Li
 }
 
 // No model of pairs is known to overflow, so this group also has a term for every three lists.
-test "an overflow in the search is a numerical failure, and doesn't blame the overlaps" {
+test "an overflow in the simplex method is a numerical failure, and doesn't blame the overlaps" {
   cells = List.filled_by(1024, cell => cell)
   terms = cells.filter(cell => 1 <= cell.count_ones() <= 3)
   var rng = random.new(1)
@@ -63,7 +63,7 @@ fn scaled_tally(cells: [Int], scale: Int) -> Tally {
   Tally { names, sizes: grouping.list_sizes(names.size, counts), counts, seen: cells.sum() * scale }
 }
 
-test "the search never rules out a deviance that a link really reaches, whatever's linked already" {
+test "screening never rules out a deviance that a link really reaches, whatever's linked already" {
   var rng = random.new(each(0..300))
   (list_count, density, most) = (rng.between(3, 6), rng.float(), 10.pow(rng.between(1, 6)))
   tally = scaled_tally(

@@ -11,8 +11,9 @@ pub const max_lists = 60
 // pattern of j lists by (offset + j)^-strength.
 pub data Design { groups: List<Group>, counts: Map<Mask, Int>, offset: F64 }
 
-// Empty lists and their pairs are left out, since the best fit expects no key on them anyway. It
-// returns none if the other pairs link too many lists.
+// Empty lists and their pairs are left out, since the best fit expects no key on them anyway. That
+// can break a group up, so a design has groups of its own. It returns none if the other pairs link
+// too many lists.
 pub fn lay_out(
   sizes: [Int],
   links: [(Int, Int)],

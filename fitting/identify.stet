@@ -11,14 +11,14 @@ import ./groups { Group, Mask, includes }
 // A model whose unseen count can do both isn't identified: every count fits equally well.
 pub data Freedom { can_grow: Bool, can_vanish: Bool }
 
-// A number in the search didn't fit in an Int.
+// A number in the simplex method didn't fit in an Int.
 pub data Overflow {}
 
 // Has a number for each cell of a group. Only their signs and ratios matter.
 pub type Direction = List<Int>
 
-// The search changes a direction by adding multiples of levers. A lever that `holds` a cell is the
-// only one that moves that cell, which is at zero. It lowers the cell, so it can't be subtracted.
+// A direction is changed by adding multiples of levers. A lever that `holds` a cell is the only one
+// that moves that cell, which is at zero. It lowers the cell, so it can't be subtracted.
 data Lever { direction: Direction, holds: Int? = none }
 
 const max_greedy_steps = 10_000

@@ -10,7 +10,7 @@ import math { dot, exact_dot, sum_of_pairs }
 import ./groups { Group, Mask }
 import ./identify
 
-// The search stops when a step would gain less than this for each key.
+// Newton's method stops when a step would gain less than this for each key.
 pub const tolerance = 1e-14
 
 // The curvature of each parameter is raised by this fraction. That keeps the equations solvable
@@ -70,7 +70,7 @@ fn Table.climb(edit self, total: F64, most_steps: Int = max_steps) fails NotConv
     shares = @log_shares.map(log_share => log_share.exp())
     margins = sums_over_supersets(shares)
     gradient = @terms.map(term => observed[term] - total * margins[term])
-    step = solve(curvature(@terms, margins, total), gradient)
+    step = solve_equations(curvature(@terms, margins, total), gradient)
     slope = dot(gradient, step)
     changes = cell_changes(@terms, step, @counts.size)
 
@@ -115,7 +115,11 @@ fn curvature(terms: [Mask], margins: [F64], total: F64) -> List<List<F64>> {
 
 // Solves a positive definite system, given its lower triangle, by Cholesky's method. If the last
 // unknown would be below `least_last`, it's held there, and the other equations are solved.
-pub fn solve(take lower: List<List<F64>>, right: [F64], least_last: F64? = none) -> List<F64> {
+pub fn solve_equations(
+  take lower: List<List<F64>>,
+  right: [F64],
+  least_last: F64? = none,
+) -> List<F64> {
   var factor = lower, x = copy right
   for i in 0..x.size {
     for j in 0..=i {

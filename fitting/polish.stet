@@ -40,7 +40,8 @@ pub fn Table.precise_surplus(edit self, missed: F64) -> F64 fails NotConverged {
     }
 
     negligible = ridge * scale
-    changes = changes_along(axes, solve(curvature_along(axes, means, negligible), gradient))
+    changes =
+      changes_along(axes, solve_equations(curvature_along(axes, means, negligible), gradient))
 
     // A step is sure to gain if no cell that matters grows by more than a factor of e.
     var length = 1.0

@@ -5,15 +5,15 @@
 // Hook, "Goodness-of-fit based confidence intervals for estimates of the size of a closed
 // population", 1984).
 
-part variation
+part profile_variation
 
 import ./designs { Design }
 import ./groups { Group }
 import ./identify { Freedom }
+import ./identify_variation { Leeway }
 import ./loglinear { NotConverged, Table }
-import ./search { crossing }
-import ./strength { Leeway }
-import ./varied
+import ./loglinear_variation
+import ./roots { crossing }
 
 // `unseen` and `high` are none if the fit goes on improving as the unseen count grows.
 pub data Solution { unseen: F64?, low: F64, high: F64?, deviance: F64 }

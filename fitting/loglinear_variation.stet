@@ -1,11 +1,11 @@
 // Fits a log-linear model with variation, by Newton's method. As without variation, the best fit
-// may only be a limit, so the search ends when the likelihood stops rising.
+// may only be a limit, so it ends when the likelihood stops rising.
 
 import math { dot, sum_of_pairs }
 import ./chains { Chain }
 import ./designs { Design }
 import ./groups { Group }
-import ./loglinear { NotConverged, ridge, solve, tolerance }
+import ./loglinear { NotConverged, ridge, solve_equations, tolerance }
 
 // A step can take a millisecond, and a fit that needs more than this is seldom getting anywhere.
 const max_steps = 500
@@ -56,7 +56,7 @@ pub fn Table.fit(edit self, unseen: F64?, most_steps: Int = max_steps) -> F64 fa
   var chain = @chain(unseen), last_slope = F64.infinity()
   for _ in 0..most_steps {
     Slopes { gradient, curvature, .. } = @slopes(chain, total)
-    step = solve(curvature, gradient, least_last: -@strength())
+    step = solve_equations(curvature, gradient, least_last: -@strength())
     slope = dot(gradient, step)
     chain = @move(step, slope, chain, unseen)
     if slope <= tolerance * @seen { return @log_likelihood(chain, total) }
@@ -83,7 +83,7 @@ pub fn Table.is_held_at_zero(self) -> Bool {
 pub fn Table.expected_unseen(self) -> F64 fails NotConverged {
   chain = @chain(none)
   Slopes { means, curvature, .. } = @slopes(chain, @seen)
-  variance = dot(means, solve(curvature, means))
+  variance = dot(means, solve_equations(curvature, means))
   count = (@seen.ln() - chain.log_total).exp()
   if not (least_sure_slope * @seen * variance <= 1.0 and count >= 0.0 and count.is_finite()) {
     fail NotConverged {}

@@ -10,14 +10,18 @@ const most_rounding = 1e-10
 
 // `plain` is the solution for the same pairs without variation, which is the answer if the best
 // strength is 0. The limits are still found anew, since other counts may fit better with more.
-pub fn solve_varied(design: Design, leeway: Leeway, plain: Solution, cutoff: F64) -> Solution
-    fails NotConverged {
+pub fn solve_with_variation(
+  design: Design,
+  leeway: Leeway,
+  plain: Solution,
+  cutoff: F64,
+) -> Solution fails NotConverged {
   var best = Best { unseen: plain.unseen, deviance: plain.deviance }
-  if not leeway.can_fall { best = best_of(design, leeway.freedom, best) }
+  if not leeway.can_fall { best = best_over_strengths(design, leeway.freedom, best) }
   if leeway.freedom.can_grow { best.unseen = none }
 
   // This table starts afresh, since the best fit may have left parameters close to infinite.
-  var table = varied.Table(design)
+  var table = loglinear_variation.Table(design)
   counts = design.counts.values()
   (exact_fit, seen) = (exact_fit_of(counts), F64(counts.sum()))
   with_limits(best.unseen, best.deviance, cutoff, count => {
@@ -27,8 +31,9 @@ pub fn solve_varied(design: Design, leeway: Leeway, plain: Solution, cutoff: F64
 
 data Best { unseen: F64?, deviance: F64 }
 
-fn best_of(design: Design, freedom: Freedom, plain: Best) -> Best fails NotConverged {
-  var table = varied.Table(design)
+// Returns the best fit at any strength. `plain` is the best at a strength of 0.
+fn best_over_strengths(design: Design, freedom: Freedom, plain: Best) -> Best fails NotConverged {
+  var table = loglinear_variation.Table(design)
   fitted = lowest_deviance(edit table, design)
   if table.is_held_at_zero() { return plain }
 
@@ -45,15 +50,16 @@ fn best_of(design: Design, freedom: Freedom, plain: Best) -> Best fails NotConve
 }
 
 // The deviance of a model with variation that isn't identified.
-pub fn varied_flat_deviance(design: Design) -> F64 fails NotConverged {
+pub fn flat_deviance_with_variation(design: Design) -> F64 fails NotConverged {
   // With no keys, there's nothing to fit.
   if design.counts.is_empty() { return 0.0 }
-  var table = varied.Table(design)
+  var table = loglinear_variation.Table(design)
   lowest_deviance(edit table, design)
 }
 
 // Fits the keys that were seen, which gives the deviance at the best unseen count.
-fn lowest_deviance(edit table: varied.Table, design: Design) -> F64 fails NotConverged {
+fn lowest_deviance(edit table: loglinear_variation.Table, design: Design) -> F64
+    fails NotConverged {
   counts = design.counts.values()
   finite(2.0 * (best_possible(exact_fit_of(counts), F64(counts.sum()), 0.0) - table.fit(none)))
 }

@@ -8,7 +8,7 @@ test "a crossing is found as closely when a straight line is no guide" {
   expect crossing(0.0, 9.0, x => if x < 2.7 { -1.0 } else { 1.0 }).is_near(2.7, 1e-10)
 }
 
-test "the search stays between its ends" {
+test "a crossing is between the ends that were given" {
   expect crossing(3.0, 9.0, x => x) == 3.0
   expect crossing(0.0, 9.0, x => x - 9.0) == 9.0
 }

@@ -43,7 +43,7 @@ test "sixty lists are settled, whether their keys are on few, many or all of the
     == Freedom { can_grow: false, can_vanish: false }
 }
 
-test "patterns that rule a change of strength out by trading a list need no search" {
+test "patterns that rule a change of strength out by trading a list need no simplex steps" {
   var rng = random.new(1)
   masks = List.filled_by(5, _ => rng.below(1 << 60) | rng.below(1 << 60))
   found = leeway(design_of(60, [], masks, 10.0), most_steps: 0)
@@ -55,6 +55,6 @@ test "logarithms that truly add up to the same are exactly equal" {
   expect whole_log(127).to_float() == 127.0.ln().ldexp(52)
 }
 
-test "a search that runs out of steps fails, and doesn't guess" {
+test "the simplex method fails if it runs out of steps, and doesn't guess" {
   expect leeway(design_of(4, [], [15], 10.0), most_steps: 1) fails NotConverged {}
 }

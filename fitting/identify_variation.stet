@@ -1,9 +1,9 @@
 // Decides what the overlaps leave free when a model has variation. identify.stet covers the
 // directions that leave the strength alone, and this adds those that change it.
 //
-// It's the same kind of search, but there can be too many cells to list. So a direction is written
-// as the change to each parameter, and a cell is only looked at once it's the one that's raised
-// most. The numbers are big integers, since they outgrow an Int with a few dozen lists.
+// It uses the simplex method too, but there can be too many cells to list. So a direction is
+// written as the change to each parameter, and a cell is only looked at once it's the one that's
+// raised most. The numbers are big integers, since they outgrow an Int with a few dozen lists.
 
 import big { Integer }
 import ./designs { Design }
@@ -15,7 +15,7 @@ import ./loglinear { NotConverged }
 // strength `can_fall` at no cost, then 0 is as good as any.
 pub data Leeway { freedom: Freedom, can_fall: Bool }
 
-// A search usually takes a few steps for each parameter.
+// The simplex method usually takes a few steps for each parameter.
 const max_steps = 10_000
 
 pub fn leeway(design: Design, most_steps: Int = max_steps) -> Leeway fails NotConverged {
@@ -23,17 +23,17 @@ pub fn leeway(design: Design, most_steps: Int = max_steps) -> Leeway fails NotCo
     fail NotConverged {}
   }
 
-  var search = Search(design)
+  var simplex = Simplex(design)
   for pattern, _ in design.counts {
-    if not search.pin(pattern) { return Leeway { freedom: plain, can_fall: false } }
+    if not simplex.pin(pattern) { return Leeway { freedom: plain, can_fall: false } }
   }
 
   Leeway {
     freedom: Freedom {
-      can_grow: plain.can_grow or search.can_reach(:grow, most_steps),
-      can_vanish: plain.can_vanish or search.can_reach(:vanish, most_steps),
+      can_grow: plain.can_grow or simplex.can_reach(:grow, most_steps),
+      can_vanish: plain.can_vanish or simplex.can_reach(:vanish, most_steps),
     },
-    can_fall: search.can_reach(:fall, most_steps),
+    can_fall: simplex.can_reach(:fall, most_steps),
   }
 }
 
@@ -53,7 +53,7 @@ data Lever { direction: Direction, is_holding: Bool = false }
 
 // `terms` ends with the intercept. `scores` has what a unit of strength does to each size of cell.
 // Each direction is a whole multiple of `1 / scale`. `pinned` has the cells that used up a lever.
-type Search {
+type Simplex {
   groups: List<Group>,
   terms: List<Mask>,
   scores: List<Integer>,
@@ -66,10 +66,10 @@ type Search {
 const zero = Integer.from_int(0)
 const one = Integer.from_int(1)
 
-fn Search.new(design: Design) -> Search {
+fn Simplex.new(design: Design) -> Simplex {
   terms = design.terms() + [0]
   doubled = (2.0 * design.offset).to_int() else panic("an offset is a whole number of halves")
-  Search {
+  Simplex {
     groups: design.groups,
     scores: List.filled_by(design.list_count() + 1, j => whole_log(doubled + 2 * j).neg()),
     direction: Direction { steps: terms.map(_ => zero), strength: one, cost: zero },
@@ -100,7 +100,7 @@ fn whole_log(number: Int) -> Integer {
 }
 
 // What a direction does to the logarithm of a cell's expected count.
-fn Search.change(self, direction: Direction, cell: Mask) -> Integer {
+fn Simplex.change(self, direction: Direction, cell: Mask) -> Integer {
   var sum = direction.strength.mul(@scores[cell.count_ones()])
   for at, term in @terms {
     if includes(cell, term) { sum = sum.add(direction.steps[at]) }
@@ -110,7 +110,7 @@ fn Search.change(self, direction: Direction, cell: Mask) -> Integer {
 }
 
 // Makes the direction and the levers leave a cell alone, or returns false if the direction can't.
-fn Search.pin(edit self, cell: Mask) -> Bool {
+fn Simplex.pin(edit self, cell: Mask) -> Bool {
   excess = @change(@direction, cell)
   changes = @levers.map(lever => @change(lever.direction, cell))
   chosen = changes.find_where(change => not change.is_zero()) else return excess.is_zero()
@@ -119,13 +119,13 @@ fn Search.pin(edit self, cell: Mask) -> Bool {
   true
 }
 
-// A quick way to rule a goal out, where the search would take thousands of steps.
+// A quick way to rule a goal out, where the simplex method would take thousands of steps.
 //
 // If two occupied cells trade their parts in one group, only the strength can change the sum of
 // what a direction does to them. Scores are convex, so a rising strength adds to that sum if the
 // trade moves their sizes apart, and a falling one does if it brings them closer. Then one of the
 // new cells is raised, which only cell 0 may be.
-fn Search.has_trade_against(self, goal: Goal) -> Bool {
+fn Simplex.has_trade_against(self, goal: Goal) -> Bool {
   var earlier_lists = 0
   for group in @groups {
     own = (group.counts.size - 1) << earlier_lists
@@ -146,28 +146,28 @@ fn size_gap(a: Mask, b: Mask) -> Int { (Int(a.count_ones()) - Int(b.count_ones()
 
 // Whether adding levers can make the direction meet the goal. This is the dual simplex method. Each
 // step adds to the direction's cost, which keeps it from going round in a circle.
-fn Search.can_reach(self, goal: Goal, most_steps: Int) -> Bool fails NotConverged {
+fn Simplex.can_reach(self, goal: Goal, most_steps: Int) -> Bool fails NotConverged {
   if @has_trade_against(goal) { return false }
-  var search = copy self
-  search.direction = @direction.times(goal.strength)
+  var simplex = copy self
+  simplex.direction = @direction.times(goal.strength)
   for step in 0..most_steps {
-    cell = search.unmet(goal) else return true
-    excess = search.excess(search.direction, cell, goal)
-    changes = search.levers.map(lever => search.excess(lever.direction, cell, goal))
-    chosen = cheapest(search.levers, changes) else return false
-    was_holding = search.levers[chosen].is_holding
-    var lowering = search.pivot(chosen, changes, excess)
+    cell = simplex.unmet(goal) else return true
+    excess = simplex.excess(simplex.direction, cell, goal)
+    changes = simplex.levers.map(lever => simplex.excess(lever.direction, cell, goal))
+    chosen = cheapest(simplex.levers, changes) else return false
+    was_holding = simplex.levers[chosen].is_holding
+    var lowering = simplex.pivot(chosen, changes, excess)
 
     // Any price would do, but with uneven ones a later step seldom costs nothing.
-    if not was_holding { lowering.cost = search.scale.mul(whole_log(step + 2)) }
-    search.levers.push(Lever { direction: lowering, is_holding: true })
+    if not was_holding { lowering.cost = simplex.scale.mul(whole_log(step + 2)) }
+    simplex.levers.push(Lever { direction: lowering, is_holding: true })
   }
 
   fail NotConverged {}
 }
 
 // Returns a cell whose excess is above zero, if there is one.
-fn Search.unmet(self, goal: Goal) -> Mask? {
+fn Simplex.unmet(self, goal: Goal) -> Mask? {
   if @excess(@direction, 0, goal).sign() > 0 { return 0 }
   cell = try @most_raised()
   if @change(@direction, cell).sign() > 0 { cell } else { none }
@@ -175,7 +175,7 @@ fn Search.unmet(self, goal: Goal) -> Mask? {
 
 // This mustn't be above zero. Cell 0 has to move the goal's way by at least the last unit of a
 // score.
-fn Search.excess(self, direction: Direction, cell: Mask, goal: Goal) -> Integer {
+fn Simplex.excess(self, direction: Direction, cell: Mask, goal: Goal) -> Integer {
   change = @change(direction, cell)
   if cell == 0 { direction.strength.sub(change.mul_int(goal.missed)) } else { change }
 }
@@ -202,7 +202,7 @@ fn cheapest(levers: [Lever], changes: [Integer]) -> Int? {
 // Removes the chosen lever, and uses it to cancel the direction's excess and the other levers'
 // changes. Returns its direction, turned to lower the cell. Dividing by the last scale is exact,
 // and keeps the numbers small (Bareiss's method).
-fn Search.pivot(edit self, chosen: Int, changes: [Integer], excess: Integer) -> Direction {
+fn Simplex.pivot(edit self, chosen: Int, changes: [Integer], excess: Integer) -> Direction {
   lowering = @levers[chosen].direction.times(-changes[chosen].sign())
   scale = changes[chosen].abs()
   @direction.cancel(lowering, excess, scale, @scale)
@@ -245,7 +245,7 @@ data Raised { cell: Mask, change: Integer }
 
 // Returns the cell, other than cell 0, that the direction raises most. Among cells of one size the
 // strength has the same effect, so it finds the highest of each size, adding one group at a time.
-fn Search.most_raised(self) -> Mask? {
+fn Simplex.most_raised(self) -> Mask? {
   var highest: List<Raised> = [Raised { cell: 0, change: zero }], first_term = 0
   for group in @groups {
     own = highest_by_size(group, @direction.steps[first_term..first_term + group.terms.size])
