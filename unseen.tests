@@ -1,4 +1,6 @@
 import random
+import ./fitting/patterns { counts_of, entries_of }
+import ./tests/helpers { flat_counts, outdone_counts }
 import ./tests/precise { precise_unseen }
 
 test "a pair counts once, however it's written" {
@@ -41,7 +43,7 @@ test "an overflow in the simplex method is a numerical failure, and doesn't blam
 
 // No tally is known to give both lines, so this report is put together by hand.
 test "the line about too many lists follows the one about a model that fits better" {
-  report = scaled_tally([0, 22, 0, 25, 13, 0, 24, 22], 1).compare()
+  report = scaled_tally(outdone_counts, 1).compare()
   lost = Exclusion { model: Model { variation: :mild }, reason: :too_many_lists }
   both = Report { ..report, excluded: report.excluded + [lost] }
   expect "{both}".lines()[7..10] == [
@@ -54,12 +56,7 @@ test "the line about too many lists follows the one about a model that fits bett
 // `cells` is indexed by the mask of the lists that a key is on, and counts in units of `scale`.
 fn scaled_tally(cells: [Int], scale: Int) -> Tally {
   names = List.filled_by(cells.size.trailing_zeros(), list => "{list}")
-  var counts = Map<Pattern, Int>()
-  for cell, count in cells {
-    pattern = List.filled_by(names.size, list => grouping.includes(cell, 1 << list))
-    if count > 0 { counts[pattern] = count * scale }
-  }
-
+  counts = counts_of(names.size, entries_of(cells.map(count => count * scale)))
   Tally { names, sizes: grouping.list_sizes(names.size, counts), counts, seen: cells.sum() * scale }
 }
 
@@ -175,12 +172,11 @@ test "however lopsided the table, an estimate is within 1% of the right answer" 
 }
 
 test "a flat model's estimate is still right beside a list that it doesn't link" {
-  many = each(1000, 400_000, 100_000_000)
-  flat = [0, many, 1, 1, 1, many, many, 1, 1, 0, 0, 0, 1, many, 0, many]
+  flat = flat_counts(each(1000, 400_000, 100_000_000))
 
   // The fifth list is empty, or it has one key: a new one, or one from this cell of the others.
   key = each(-1, 0, 1, 6, 15)
-  var cells = flat[..] + List.filled_by(16, cell => Int(cell == key))
+  var cells = flat + List.filled_by(16, cell => Int(cell == key))
   if key > 0 { cells[key] -= 1 }
   expect_right(limited_estimate(cells, pair_masks(4)), cells, pair_masks(4))
 }

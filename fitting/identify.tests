@@ -1,4 +1,5 @@
 import ./groups as grouping
+import ./patterns { counts_of, entries_of }
 
 // `counts` is indexed by the mask of the lists that a key is on.
 fn freedom_of(
@@ -7,17 +8,9 @@ fn freedom_of(
   counts: [Int],
   greedy_steps: Int = 1000,
 ) -> Freedom {
-  var patterns = Map<List<Bool>, Int>()
-  for cell in 1..counts.size {
-    patterns[List.filled_by(list_count, list => includes(cell, 1 << list))] = counts[cell]
-  }
-
-  freedom(
-    grouping.split(grouping.list_sizes(list_count, patterns), links, patterns)
-      else panic("a small model"),
-    counts.sum(),
-    greedy_steps,
-  )
+  patterns = counts_of(list_count, entries_of(counts))
+  groups = grouping.split(grouping.list_sizes(list_count, patterns), links, patterns)
+  freedom(groups else panic("a small model"), counts.sum(), greedy_steps)
 }
 
 const limited = Freedom { can_grow: false, can_vanish: false }

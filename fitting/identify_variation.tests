@@ -1,18 +1,12 @@
 import random
-import ./groups as grouping
+import ./patterns { design_of }
 
-// Each mask is the pattern of one key.
-fn design_of(list_count: Size, links: [(Int, Int)], masks: [Mask], offset: F64) -> Design {
-  counts = Map.of(masks, mask => (List.filled_by(list_count, list => includes(mask, 1 << list)), 1))
-  designs.lay_out(grouping.list_sizes(list_count, counts), links, counts, offset) else {
-    panic("a small model")
-  }
-}
+fn one_key_each(masks: [Mask]) -> List<(Mask, Int)> { masks.map(mask => (mask, 1)) }
 
 // Returns whether the unseen count can grow and can vanish, and whether the strength can fall.
 fn leeway_of(list_count: Size, links: [(Int, Int)], masks: [Mask]) -> (Bool, Bool, Bool) {
-  found = leeway(design_of(list_count, links, masks, 10.0))
-  expect leeway(design_of(list_count, links, masks, 3.5)) == found
+  found = leeway(design_of(list_count, links, one_key_each(masks), 10.0))
+  expect leeway(design_of(list_count, links, one_key_each(masks), 3.5)) == found
   (found.freedom.can_grow, found.freedom.can_vanish, found.can_fall)
 }
 
@@ -39,14 +33,14 @@ test "sixty lists are settled, whether their keys are on few, many or all of the
   // These are too few to decide the parameters, and the numbers pass 2^64 on the way.
   var rng = random.new(1)
   dense = List.filled_by(58, _ => rng.below(all))
-  expect leeway(design_of(60, [], dense, 3.5)).freedom
+  expect leeway(design_of(60, [], one_key_each(dense), 3.5)).freedom
     == Freedom { can_grow: false, can_vanish: false }
 }
 
 test "patterns that rule a change of strength out by trading a list need no simplex steps" {
   var rng = random.new(1)
   masks = List.filled_by(5, _ => rng.below(1 << 60) | rng.below(1 << 60))
-  found = leeway(design_of(60, [], masks, 10.0), most_steps: 0)
+  found = leeway(design_of(60, [], one_key_each(masks), 10.0), most_steps: 0)
   expect not found.freedom.can_grow and not found.can_fall
 }
 
@@ -56,5 +50,5 @@ test "logarithms that truly add up to the same are exactly equal" {
 }
 
 test "the simplex method fails if it runs out of steps, and doesn't guess" {
-  expect leeway(design_of(4, [], [15], 10.0), most_steps: 1) fails NotConverged {}
+  expect leeway(design_of(4, [], [(15, 1)], 10.0), most_steps: 1) fails NotConverged {}
 }

@@ -1,16 +1,9 @@
 import ./groups as grouping
+import ./patterns { design_of, entries_of }
 
 // `cells` is indexed by the mask of the lists that a key is on.
 fn table_of(cells: [Int], links: [(Int, Int)], offset: F64) -> Table {
-  list_count = cells.size.trailing_zeros()
-  var counts = Map<List<Bool>, Int>()
-  for cell, count in cells {
-    pattern = List.filled_by(list_count, list => grouping.includes(cell, 1 << list))
-    if count > 0 { counts[pattern] = count }
-  }
-
-  sizes = grouping.list_sizes(list_count, counts)
-  Table(designs.lay_out(sizes, links, counts, offset) else panic("a small model"))
+  Table(design_of(cells.size.trailing_zeros(), links, entries_of(cells), offset))
 }
 
 // The log likelihood of a model that matches these counts exactly.
@@ -45,14 +38,9 @@ test "a fit that's only a limit is still reached" {
 }
 
 test "a limit is reached even when the curvature on the way is far below the ridge" {
-  var counts = Map<List<Bool>, Int>()
-  for (mask, count) in [(1, 3), (4, 1), (15, 1), (127, 8), (511, 3), (32_767, 9)] {
-    counts[List.filled_by(15, list => grouping.includes(mask, 1 << list))] = count
-  }
-
-  sizes = grouping.list_sizes(15, counts)
-  var table = Table(designs.lay_out(sizes, [], counts, 10.0) else panic("it has no pairs"))
-  expect table.fit(none).is_near(exact_fit(counts.values()), 1e-9)
+  entries = [(1, 3), (4, 1), (15, 1), (127, 8), (511, 3), (32_767, 9)]
+  var table = Table(design_of(15, [], entries, 10.0))
+  expect table.fit(none).is_near(exact_fit(entries.map(((_, count)) => count)), 1e-9)
 }
 
 test "a fit that runs out of steps fails, and doesn't pass for converged" {

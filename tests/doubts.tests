@@ -2,9 +2,11 @@
 
 import random
 import unseen { Estimate, Source, UnknownList }
-import ./helpers { is_about, tally_of }
+import ./helpers { is_about, shy_paired_counts, tally_of }
+import ./studies { random_lists }
 
-const three_lists = [0, 60, 50, 15, 10, 12, 8, 5]
+// C is short, and shares most of its keys, so the total is far higher without it.
+const doubted_counts = [0, 60, 50, 15, 10, 12, 8, 5]
 
 fn total_of(estimate: Estimate) -> Text {
   total = estimate.total() else panic("no estimate")
@@ -13,7 +15,7 @@ fn total_of(estimate: Estimate) -> Text {
 }
 
 test "the total is the other lists', and the number seen is the whole tally's" {
-  tally = tally_of(three_lists)
+  tally = tally_of(doubted_counts)
   (before, report) = (copy tally, tally.compare())
   answer = tally.across_models_without("C")
   expect answer.seen == 160 and total_of(answer) == "358.8 (267.6 to 525.0)"
@@ -24,15 +26,15 @@ test "the total is the other lists', and the number seen is the whole tally's" {
 }
 
 test "the confidence can be chosen" {
-  answer = tally_of(three_lists).across_models_without("C", confidence: 0.8)
+  answer = tally_of(doubted_counts).across_models_without("C", confidence: 0.8)
   expect total_of(answer) == "358.8 (293.6 to 455.2)"
 }
 
 test "an empty list makes no difference, whether it's left out or left in" {
-  tally = tally_of(three_lists[..] + List.filled(8, 0))
+  tally = tally_of(doubted_counts[..] + List.filled(8, 0))
   expect total_of(tally.across_models_without("D")) == "210.0 (178.4 to 638.4)"
   expect tally.across_models_without("D") == tally.compare().across_models()
-  expect tally.across_models_without("C") == tally_of(three_lists).across_models_without("C")
+  expect tally.across_models_without("C") == tally_of(doubted_counts).across_models_without("C")
 }
 
 test "without one of four lists, the rivals are those of three" {
@@ -47,11 +49,7 @@ test "without one of four lists, the rivals are those of three" {
 }
 
 test "without one of five lists, the rivals are those of four, with variation" {
-  tally = tally_of(List.filled_by(32, mask => {
-    [0, 40, 8, 3, 2, 2][mask.count_ones()] * if (mask & 0b11) is 0b00 | 0b11 { 3 } else { 1 }
-  }))
-
-  answer = tally.across_models_without("E")
+  answer = tally_of(shy_paired_counts()).across_models_without("E")
   expect answer.seen == 666 and total_of(answer) == "1952.2 (1050.0 to 4918.8)"
 }
 
@@ -68,7 +66,7 @@ test "with one other list or none, the population is only at least what was seen
 }
 
 test "a name that no list has is refused" {
-  expect tally_of(three_lists).across_models_without("Dee") fails UnknownList { name: "Dee" }
+  expect tally_of(doubted_counts).across_models_without("Dee") fails UnknownList { name: "Dee" }
   expect "{UnknownList { name: "Dee" }}" == "no list is named Dee"
 }
 
@@ -100,24 +98,15 @@ test "if a rival that allows any count fits the other lists best, there's no upp
   expect "{tally.across_models_without("D")}" == "0.0 (at least 0.0, no upper limit)"
 }
 
-// Some lists repeat another's keys, which gives the rivals a dependence to find.
-fn random_lists(edit rng: random.Rng) -> List<Source<Int>> {
-  population = rng.between(1, 80)
-  var sources = List.filled_by(rng.between(1, 8), list => Source {
-    name: "{list}",
-    keys: List.filled_by(rng.below(30), _ => rng.below(population)),
-  })
-
-  for at in 1..sources.size {
-    if rng.chance(0.3) { sources[at].keys += copy sources[rng.below(at)].keys }
-  }
-
-  sources
+// Any of these may be empty.
+fn up_to_eight_lists(edit rng: random.Rng) -> List<Source<Int>> {
+  (population, list_count) = (rng.between(1, 80), rng.between(1, 8))
+  random_lists(edit rng, population, list_count, least_draws: 0, most_draws: 29)
 }
 
 test "the answer is what I'd get by counting the other lists again" {
   var rng = random.new(each(0..200))
-  sources = random_lists(edit rng)
+  sources = up_to_eight_lists(edit rng)
   doubted = sources[rng.below(sources.size)].name
   confidence = each(0.5, 0.95)
   tally = unseen.count(sources)
@@ -145,7 +134,7 @@ test "the answer is what I'd get by counting the other lists again" {
 
 test "leaving out an empty list, wherever it is, gives exactly the report's answer" {
   var rng = random.new(each(0..100))
-  var sources = random_lists(edit rng)
+  var sources = up_to_eight_lists(edit rng)
   sources.insert(rng.between(0, sources.size), Source { name: "empty", keys: [] })
   tally = unseen.count(sources)
   expect tally.across_models_without("empty") == tally.compare().across_models()

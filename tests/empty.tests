@@ -2,7 +2,10 @@
 
 import random
 import unseen { Source }
-import ./helpers { is_about, model_of, paired_counts, rivals_without_variation, sources_of }
+import ./helpers {
+  flat_counts, is_about, model_of, paired_counts, rivals_without_variation, sources_of,
+}
+import ./studies { random_lists }
 
 fn empty_lists(count: Size) -> List<Source<Int>> {
   List.filled_by(count, at => Source { name: "empty {at}", keys: [] })
@@ -40,16 +43,8 @@ test "an empty list is still in the tally and its pairs, and may be named in a m
 test "empty lists, wherever they're put, change no default rival, estimate or limit" {
   var rng = random.new(each(0..150))
   population = rng.between(1, 60)
-  var sources = List.filled_by(rng.below(13), list => Source {
-    name: "{list}",
-    keys: List.filled_by(rng.between(1, 12), _ => rng.below(population)),
-  })
-
-  // A list that shares another's keys gives the rivals a dependence to find.
-  for at in 1..sources.size {
-    if rng.chance(0.3) { sources[at].keys += copy sources[rng.below(at)].keys }
-  }
-
+  list_count = rng.below(13)
+  var sources = random_lists(edit rng, population, list_count, least_draws: 1, most_draws: 12)
   alone = unseen.count(sources)
   for empty in empty_lists(rng.between(1, 8)) {
     sources.insert(rng.between(0, sources.size), empty)
@@ -66,8 +61,7 @@ test "empty lists, wherever they're put, change no default rival, estimate or li
 }
 
 test "an empty list changes nothing where the likelihood is almost flat" {
-  many = 5000
-  sources = sources_of([0, many, 1, 1, 1, many, many, 1, 1, 0, 0, 0, 1, many, 0, many])
+  sources = sources_of(flat_counts(5000))
   padded = each(empty_lists(1) + sources, sources + empty_lists(2))
   expect unseen.count(padded).compare().fits.map(fit => fit.estimate)
     == unseen.count(sources).compare().fits.map(fit => fit.estimate)

@@ -36,6 +36,29 @@ pub fn paired_counts(list_count: Size, pair_count: Size) -> List<Int> {
   })
 }
 
+// Each pattern of j lists has `counts[j]` keys.
+pub fn counts_by_size(list_count: Size, counts: [Int]) -> List<Int> {
+  List.filled_by(1 << list_count, mask => counts.get(mask.count_ones()) else 0)
+}
+
+// Five lists with shy members, of which A and B attract each other.
+pub fn shy_paired_counts() -> List<Int> {
+  var counts = counts_by_size(5, [0, 40, 8, 3, 2, 2])
+  for mask, edit count in counts {
+    if (mask & 0b11) is 0b00 | 0b11 { count *= 3 }
+  }
+
+  counts
+}
+
+// Four lopsided lists. With every pair, their likelihood is almost flat if `many` is large.
+pub fn flat_counts(many: Int) -> List<Int> {
+  [0, many, 1, 1, 1, many, many, 1, 1, 0, 0, 0, 1, many, 0, many]
+}
+
+// Three lists whose best fit is outdone by the model of every pair, which allows any count.
+pub const outdone_counts = [0, 22, 0, 25, 13, 0, 24, 22]
+
 // Reads pairs written as "AB BC".
 pub fn model_of(pairs: Str) -> Model {
   Model { pairs: pairs.words().map(word => (copy word[..1], copy word[1..])) }

@@ -3,7 +3,7 @@
 import random
 import unseen { Model, Pair, Source, Tally }
 import ./helpers {
-  both_kinds, is_about, model_of, paired_counts, rivals_without_variation, tally_of,
+  both_kinds, counts_by_size, is_about, model_of, paired_counts, rivals_without_variation, tally_of,
 }
 
 test "two dependent pairs are found among eleven lists" {
@@ -141,10 +141,7 @@ test "the path passes over a pair that would link too many lists" {
 }
 
 test "a path that reaches all the pairs of five lists doesn't give that model twice" {
-  tally = tally_of(List.filled_by(32, mask => {
-    if mask == 0 { 0 } else { [0, 1000, 250, 125, 125, 250][mask.count_ones()] * 4 }
-  }))
-
+  tally = tally_of(counts_by_size(5, [0, 4000, 1000, 500, 500, 1000]))
   expect rivals_without_variation(tally)[11..].map(model => model.pairs.size)
     == [10, 2, 3, 4, 5, 6, 7, 8, 9]
 }

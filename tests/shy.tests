@@ -1,7 +1,10 @@
 // The default rivals with variation, on studies where some members are harder to find than others.
 
 import unseen { Exclusion, Model, Report, Source }
-import ./helpers { both_kinds, is_about, model_of, rivals_without_variation, sources_of, tally_of }
+import ./helpers {
+  both_kinds, counts_by_size, is_about, model_of, rivals_without_variation, shy_paired_counts,
+  sources_of, tally_of,
+}
 
 // Says what the report gives for each of the models.
 fn answers(report: Report, models: [Model]) -> List<Text> {
@@ -9,11 +12,6 @@ fn answers(report: Report, models: [Model]) -> List<Text> {
     fit = report.fits.first_where(fit => fit.model == model) else panic("it was excluded")
     "{model.name()}: {fit.estimate}, AIC {fit.aic.to_fixed(1)}"
   })
-}
-
-// Each pattern of j lists has `counts[j]` keys.
-fn counts_by_size(list_count: Size, counts: [Int]) -> List<Int> {
-  List.filled_by(1 << list_count, mask => counts.get(mask.count_ones()) else 0)
 }
 
 // Six days of trapping snowshoe hares.
@@ -64,12 +62,7 @@ test "an empty list only adds 2 to each of the hares' AICs" {
 }
 
 test "the model of every pair is left aside in choosing the pairs for variation" {
-  var counts = counts_by_size(5, [0, 40, 8, 3, 2, 2])
-  for mask, edit count in counts {
-    if (mask & 0b11) is 0b00 | 0b11 { count *= 3 }
-  }
-
-  tally = tally_of(counts)
+  tally = tally_of(shy_paired_counts())
   report = tally.compare()
   expect tally.seen == 666 and tally.rivals().size == 16
   expect tally.compare(rivals_without_variation(tally)).fits[0].model.pairs == tally.pairs()

@@ -1,8 +1,29 @@
-// Draws tables and models of any number of lists up to ten, for the plain versions to judge.
+// Draws random lists, tables and models for the other tests.
 
 import random
-import unseen { Model }
+import unseen { Model, Source }
 import ./helpers { letters }
+
+// Each list draws its keys from the population. Some also repeat an earlier list's, which gives the
+// rivals a dependence to find.
+pub fn random_lists(
+  edit rng: random.Rng,
+  population: Int,
+  list_count: Size,
+  least_draws: Size,
+  most_draws: Size,
+) -> List<Source<Int>> {
+  var sources = List.filled_by(list_count, list => Source {
+    name: "{list}",
+    keys: List.filled_by(rng.between(least_draws, most_draws), _ => rng.below(population)),
+  })
+
+  for at in 1..sources.size {
+    if rng.chance(0.3) { sources[at].keys += copy sources[rng.below(at)].keys }
+  }
+
+  sources
+}
 
 // `counts` is indexed by the mask of the lists that a key is on. `terms` has a mask for each list
 // and for each of the model's pairs.

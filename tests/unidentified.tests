@@ -1,12 +1,10 @@
 // A model that allows any count is excluded, but it counts against the best fit if it beats it.
 
 import unseen { Exclusion, Model, Source }
-import ./helpers { is_about, model_of, tally_of }
-
-const three_lists = [0, 22, 0, 25, 13, 0, 24, 22]
+import ./helpers { is_about, model_of, outdone_counts, tally_of }
 
 test "an excluded model that fits better leaves no limits across the models" {
-  tally = tally_of(three_lists)
+  tally = tally_of(outdone_counts)
   report = tally.compare()
   all_pairs = model_of("AB AC BC")
   expect "{report.best()}" == "0.0 (0.0 to 2.6)" and report.support(report.fits[0]) == 1.0
@@ -32,7 +30,7 @@ test "an excluded model that fits worse widens nothing" {
 }
 
 test "the estimate stays, and its lower limit goes too" {
-  report = tally_of(three_lists).compare([Model {}, model_of("AB AC BC")])
+  report = tally_of(outdone_counts).compare([Model {}, model_of("AB AC BC")])
   across = report.across_models()
   expect report.best().unseen_low > 0.0 and across.unseen == report.best().unseen
   expect across.unseen_low == 0.0 and across.unseen_high is none
@@ -40,7 +38,7 @@ test "the estimate stays, and its lower limit goes too" {
 
 test "of several that fit better, the one named has the lowest AIC, and is the first on a tie" {
   // D is empty, so a pair with it only costs 2.
-  tally = tally_of(three_lists[..] + List.filled(8, 0))
+  tally = tally_of(outdone_counts[..] + List.filled(8, 0))
   (first, second) = each(("AB AC BC", "CB CA BA"), ("CB CA BA", "AB AC BC"))
   report = tally.compare(["AB AC BC AD", "", first, second].map(model_of))
   expect report.unidentified.size == 3 and report.better_unidentified()?.model == model_of(first)

@@ -1,7 +1,7 @@
 // Models with variation that the caller asks for.
 
 import unseen { Exclusion, Model, Reason, Source, Variation }
-import ./helpers { fit_of, is_about, model_of, sources_of, tally_of, varied }
+import ./helpers { counts_by_size, fit_of, is_about, model_of, sources_of, tally_of, varied }
 
 test "variation is named after any pairs, and a model has none unless it's asked for" {
   expect varied("", :mild).name() == "mild variation"
@@ -21,7 +21,7 @@ test "two lists with variation have only a lower limit" {
 }
 
 test "lists with no overlap have only a lower limit" {
-  tally = tally_of(List.filled_by(16, mask => if mask.count_ones() == 1 { 10 } else { 0 }))
+  tally = tally_of(counts_by_size(4, [0, 10]))
   fit = fit_of(tally, varied("", each(Variation.all)))
   expect "{fit.estimate}" == "no estimate (at least 139.8, no upper limit)"
   expect is_about(fit.aic, 12.0)

@@ -1,6 +1,6 @@
 import unicode
 import unseen { Model, Reason, Report, Source }
-import ./helpers { letters, model_of, sources_of, tally_of }
+import ./helpers { letters, model_of, outdone_counts, sources_of, tally_of }
 
 test "a report says when there's no upper limit, and names what it excluded" {
   expect "{tally_of([0, 5, 4, 0]).compare(confidence: 0.9)}" == """
@@ -29,7 +29,7 @@ test "a report with no model left has no table" {
 }
 
 test "the line that explains a missing upper limit follows both rows across models" {
-  expect "{tally_of([0, 22, 0, 25, 13, 0, 24, 22]).compare()}".lines()[6..9] == [
+  expect "{tally_of(outdone_counts).compare()}".lines()[6..9] == [
     "Unseen across models  0.0 (at least 0.0, no upper limit)",
     "Total across models   106.0 (at least 106.0, no upper limit)",
     "                      because A*B + A*C + B*C fits better (AIC 14.0), and allows any count",
@@ -114,7 +114,7 @@ test "a name can't add a false line" {
 
 // Between them, these reports have a name in every kind of line.
 fn reports_naming(name: Str) -> List<Text> {
-  [[0, 22, 0, 25, 13, 0, 24, 22], [0, 9, 0, 0, 0, 0, 0, 0]].map(counts => {
+  [outdone_counts, [0, 9, 0, 0, 0, 0, 0, 0]].map(counts => {
     var sources = sources_of(counts)
     for edit source in sources { source.name += name }
     tally = unseen.count(sources)
