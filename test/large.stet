@@ -2,6 +2,7 @@
 
 import random
 import unseen { Model, Source }
+import ./support/truth { holds_truth }
 
 // Each list finds each member with the same chance.
 fn study(population: Int, list_count: Size, chance: F64) {
@@ -24,16 +25,14 @@ fn study(population: Int, list_count: Size, chance: F64) {
 
   if not report.excluded.is_empty() { panic("{report.excluded[0].model.name()} was excluded") }
   right = report.fits.first_where(fit => fit.model == Model {}) else panic("no independent model")
-  high = right.estimate.total_high() else panic("no upper limit")
-  if not right.estimate.total_low() <= F64(population) <= high {
+  if not holds_truth(right.estimate, population, if_unlimited: :panics) {
     panic("{right.estimate} missed {population - tally.seen}")
   }
 
   asked = Clock.monotonic()
   others = tally.across_models_without("list 0", confidence: 0.999)
   Console.print("Without the first list: {others}, in {Clock.monotonic() - asked}")
-  others_high = others.total_high() else panic("no upper limit without the first list")
-  if not others.total_low() <= F64(population) <= others_high {
+  if not holds_truth(others, population, if_unlimited: :panics) {
     panic("{others} missed {population - tally.seen}")
   }
 }

@@ -2,6 +2,7 @@
 
 import random
 import unseen { Source }
+import ./support/truth { holds_truth }
 
 fn main() {
   var rng = random.new(1)
@@ -16,7 +17,6 @@ fn main() {
   Console.print("{report.fits.size} models in {time}: {report.across_models()}")
 
   if report.fits.size != 66_431 { panic("a rival is missing") }
-  high = report.best().total_high() else panic("no upper limit")
-  if not report.best().total_low() <= 2000.0 <= high { panic("the interval missed") }
+  if not holds_truth(report.best(), 2000, if_unlimited: :panics) { panic("the interval missed") }
   if time > 120s { panic("that should take seconds") }
 }

@@ -2,6 +2,7 @@
 
 import random
 import unseen { Source }
+import ./support/truth { holds_truth }
 
 const population = 400
 const studies = 400
@@ -24,9 +25,7 @@ fn expect_coverage(spread: F64, least_percent: Int) {
   for _ in 0..studies {
     report = unseen.count(catches(edit rng, spread)).compare()
     if report.excluded.first() is some(lost) { panic("{lost.model.name()} was excluded") }
-    across = report.across_models()
-    high = across.total_high() else panic("no upper limit")
-    if across.total_low() <= F64(population) <= high { hits += 1 }
+    if holds_truth(report.across_models(), population, if_unlimited: :panics) { hits += 1 }
   }
 
   Console.print("With a spread of {spread}, {hits} of {studies} intervals held the truth.")

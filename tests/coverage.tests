@@ -2,6 +2,7 @@
 
 import random
 import unseen { Model, Source, Tally }
+import /test/support/truth { holds_truth }
 import ./helpers { fit_of, model_of }
 
 // B finds 30% of the population. If it leans on A, it finds 60% of what A did, and 10% of the rest.
@@ -23,8 +24,7 @@ fn hits(model: Model, population: Int, b_leans_on_a: Bool) -> Int {
   var rng = random.new(1), count = 0
   for _ in 0..400 {
     estimate = fit_of(simulate_study(edit rng, population, b_leans_on_a), model).estimate
-    high = estimate.total_high() else F64.infinity()
-    if estimate.total_low() <= F64(population) <= high { count += 1 }
+    if holds_truth(estimate, population, if_unlimited: :passes) { count += 1 }
   }
 
   count

@@ -2,6 +2,7 @@
 
 import random
 import unseen { Estimate, Model, Source }
+import /test/support/truth { holds_truth }
 import ./helpers { fit_of, tally_of }
 
 // The answer across models for two catches of one size, which share `both` fish.
@@ -34,8 +35,7 @@ fn log_choices(n: Int, k: Int) -> F64 {
 fn coverage(population: Int, size: Int) -> F64 {
   var share = 0.0
   for both in 0..=size {
-    answer = two_catches(size, both)
-    if answer.total_low() <= F64(population) <= (answer.total_high() else F64.infinity()) {
+    if holds_truth(two_catches(size, both), population, if_unlimited: :passes) {
       ways = log_choices(size, both) + log_choices(population - size, size - both)
       share += (ways - log_choices(population, size)).exp()
     }

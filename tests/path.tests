@@ -2,6 +2,7 @@
 
 import random
 import unseen { Model, Pair, Source, Tally }
+import /test/support/truth { holds_truth }
 import ./helpers {
   both_kinds, counts_by_size, is_about, model_of, paired_counts, rivals_without_variation, tally_of,
 }
@@ -160,7 +161,7 @@ test "the interval across models holds the truth when three pairs of twelve list
     }
 
     across = unseen.count(sources).compare().across_models()
-    if across.total_low() <= 1000.0 <= (across.total_high() else 0.0) { hits += 1 }
+    if holds_truth(across, 1000, if_unlimited: :misses) { hits += 1 }
   }
 
   // 95% of 40 is 38, and chance moves that by about 1.4.
