@@ -134,7 +134,7 @@ strength s is fitted, and is never negative.
   even suggest a large class that none of them finds.
 - **How often the interval held the truth.** In 400 simulated studies of 400 fish over twelve days,
   the 95% interval across models held it in 96% when some fish were shy, and in 98% when all were
-  alike. test/shy.stet has the details.
+  alike. test/truth_with_shy_fish.stet has the details.
 - **Where the arithmetic can fail.** The model is then excluded as a `numerical_failure`, and widens
   nothing. That happens when the likelihood is too flat to place the estimate within 1%, as in a few
   lopsided tables that have 100,000 keys in some patterns and one in others. It can also happen
