@@ -2,7 +2,7 @@
 // AICs a few digits apart. That difference mustn't choose between them.
 
 import random
-import unseen { Source }
+import unseen { Source, scaled_tally }
 import ./helpers { is_about, model_of, tally_of }
 
 test "of two models that both match the counts exactly, the one given first is the best" {
@@ -27,4 +27,30 @@ test "shuffling the keys on each list doesn't change the best estimate" {
   }
 
   expect answers.keys() == ["3.7 (0.2 to 12.3)"]
+}
+
+// Scaling a table scales its deviances, so it keeps its ties. They're read from the small table,
+// where they're easy to tell from real differences.
+test "at any size, fits that tie are in the order given, and the rest are in order of AIC" {
+  var rng = random.new(each(0..60))
+  density = rng.float()
+  cells = List.filled_by(1 << rng.between(3, 4), cell => {
+    if cell > 0 and rng.chance(density) { rng.between(1, 9) } else { 0 }
+  })
+
+  small = scaled_tally(cells, 1)
+  var models = small.rivals()
+  rng.shuffle(edit models)
+  small_aics = Map.of(small.compare().fits, fit => (fit.model, fit.aic))
+  fits = scaled_tally(cells, each(1, 1000, 1_000_000)).compare(models).fits
+  for at, later in fits {
+    for earlier in fits[..at] {
+      if small_aics[earlier.model].is_near(small_aics[later.model], 1e-8) {
+        expect models.find_where(model => model == earlier.model or model == later.model)
+          == models.find(earlier.model)
+      } else {
+        expect earlier.aic < later.aic
+      }
+    }
+  }
 }
