@@ -40,3 +40,24 @@ test "the right model's 95% interval holds the truth about 95% of the time" {
 test "a model that ignores a real dependence usually misses" {
   expect hits(Model {}, 300, true) < 100
 }
+
+// Lists 0 and 1 lean on each other, as do 2 and 3, and 4 and 5.
+test "the interval across models holds the truth when three pairs of twelve lists are dependent" {
+  var rng = random.new(1), hits = 0
+  for _ in 0..40 {
+    var sources = List.filled_by(12, list => Source<Int> { name: "{list}", keys: [] })
+    for key in 0..1000 {
+      var on_last = false
+      for list, edit source in sources {
+        on_last = rng.chance(if list is 1 | 3 | 5 and on_last { 0.7 } else { 0.1 })
+        if on_last { source.keys.push(key) }
+      }
+    }
+
+    across = unseen.count(sources).compare().across_models()
+    if holds_truth(across, 1000, if_unlimited: :misses) { hits += 1 }
+  }
+
+  // 95% of 40 is 38, and chance moves that by about 1.4.
+  expect hits >= 34
+}

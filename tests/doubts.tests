@@ -53,12 +53,6 @@ test "without one of five lists, the rivals are those of four, with variation" {
   expect answer.seen == 666 and total_of(answer) == "1952.2 (1050.0 to 4918.8)"
 }
 
-test "if the other lists don't overlap, there's only a lower limit" {
-  answer = tally_of([0, 10, 10, 0, 2, 3, 3, 0]).across_models_without("C")
-  expect answer.seen == 28 and answer.total_low().to_fixed(1) == "59.4"
-  expect "{answer}" == "no estimate (at least 31.4, no upper limit)"
-}
-
 test "with one other list or none, the population is only at least what was seen" {
   (name, counts) = each(("B", [0, 6, 0, 4][..]), ("A", [0, 6, 0, 4][..]), ("A", [0, 10][..]))
   answer = tally_of(counts).across_models_without(name)

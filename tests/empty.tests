@@ -3,7 +3,8 @@
 import random
 import unseen { Source }
 import ./helpers {
-  flat_counts, is_about, model_of, paired_counts, rivals_without_variation, sources_of,
+  fit_of, flat_counts, is_about, model_of, paired_counts, rivals_without_variation, sources_of,
+  varied,
 }
 import ./studies { random_lists }
 
@@ -65,4 +66,14 @@ test "an empty list changes nothing where the likelihood is almost flat" {
   padded = each(empty_lists(1) + sources, sources + empty_lists(2))
   expect unseen.count(padded).compare().fits.map(fit => fit.estimate)
     == unseen.count(sources).compare().fits.map(fit => fit.estimate)
+}
+
+test "an empty list, even in a pair, only adds to the AIC" {
+  sources = sources_of([0, 20, 20, 5, 20, 5, 5, 5])
+  empty = Source<Int> { name: "X", keys: [] }
+  padded = unseen.count(each([empty][..] + sources, sources + [empty]))
+  (pairs, more) = each(("AB", 2.0), ("XC AB XA", 6.0))
+  alone = fit_of(unseen.count(sources), varied("AB", :mild))
+  fit = fit_of(padded, varied(pairs, :mild))
+  expect fit.estimate == alone.estimate and is_about(fit.aic, alone.aic + more)
 }

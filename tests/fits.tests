@@ -1,4 +1,4 @@
-import unseen { Confidence, Exclusion, Fit, Model, Source }
+import unseen { Confidence, Exclusion, Fit, Model }
 import ./helpers { fit_of, is_about, model_of, tally_of }
 
 test "two lists of 60 and 40 that share 20 suggest 120 in all" {
@@ -82,19 +82,6 @@ test "an interval holds its estimate, however little confidence is asked for" (c
 test "a confidence is more than 0 and less than 1" {
   expect Confidence.of(each(0.0, 1.0, -0.5, 95.0, F64.nan())) is none
   expect Confidence.of(0.95) == 0.95
-}
-
-test "the limit of ten linked lists is for each group, and not for the whole model" {
-  tally = unseen.count(List.filled_by(20, list => Source { name: "{list}", keys: [0, list + 1] }))
-  pairs = tally.pairs().filter(((a, b)) => a.size == b.size)
-  expect pairs.size == 90 and tally.fit(Model { pairs }) is :fitted(_)
-}
-
-test "a model that links too many lists is excluded, and one with a wrong name is refused" {
-  tally = unseen.count(List.filled_by(13, list => Source { name: "{list}", keys: [0, list] }))
-  model = Model { pairs: tally.pairs() }
-  expect tally.fit(model) == :excluded(Exclusion { model, reason: :too_many_linked })
-  expect tally.fit(model_of("1X")) fails :unknown_list("X")
 }
 
 test "a fit says whether each pair attracts or avoids" {

@@ -1,4 +1,4 @@
-import unseen { Fit, Model, Source, Tally, Variation }
+import unseen { Fit, Model, Report, Source, Tally, Variation }
 
 pub const letters: List<Text> = ["A", "B", "C", "D", "E", "F", "G", "H", "I", "J"]
 
@@ -82,4 +82,12 @@ pub fn fit_of(tally: Tally, model: Model) -> Fit {
 
 pub fn is_about(found: F64?, expected: F64) -> Bool {
   found is some(value) and value.is_near(expected, 1e-7 * (1.0 + expected))
+}
+
+// Says what the report gives for each of the models.
+pub fn answers(report: Report, models: [Model]) -> List<Text> {
+  models.map(model => {
+    fit = report.fits.first_where(fit => fit.model == model) else panic("it was excluded")
+    "{model.name()}: {fit.estimate}, AIC {fit.aic.to_fixed(1)}"
+  })
 }

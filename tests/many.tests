@@ -2,6 +2,7 @@
 
 import random
 import unseen { Model, Source, Variation }
+import ./formulas { log_likelihood }
 import ./helpers { fit_of, is_about }
 
 // Each list has `size` draws from the population.
@@ -10,18 +11,6 @@ fn catches(edit rng: random.Rng, population: Int, sizes: [Int]) -> List<Source<I
     name: "{day}",
     keys: List.filled_by(sizes[day], _ => rng.below(population)),
   })
-}
-
-// The sum of n ln(n / total) over the patterns that the keys have on these lists. The pattern of no
-// list also gets the unseen keys.
-fn log_likelihood(lists: [Source<Int>], keys: [Int], unseen_count: F64) -> F64 {
-  var counts = Map<List<Bool>, F64>.of_pairs([(lists.map(_ => false), unseen_count)])
-  for key in keys {
-    counts.get_or_insert(lists.map(list => list.keys.has(key)), 0.0) += 1.0
-  }
-
-  total = F64(keys.size) + unseen_count
-  counts.values().filter(count => count > 0.0).sum(count => count * (count / total).ln())
 }
 
 // If no list is in two pairs, each pair and each other list just gets its own shares.
@@ -57,23 +46,6 @@ test "up to sixty lists agree with the formula for pairs that don't touch" {
   expect is_about(at_high - at_count, 3.841458820694)
   expect is_about(at_low - at_count, 3.841458820694)
     or (fit.estimate.unseen_low == 0.0 and at_low - at_count < 3.841458820694)
-}
-
-test "lists of equal size that don't overlap each count toward the lower limit" {
-  sources = List.filled_by(each(2, 3, 20), day => Source<Int> {
-    name: "{day}",
-    keys: [2 * day, 2 * day + 1],
-  })
-
-  keys = sources.flat_map(source => source.keys)
-  fit = fit_of(unseen.count(sources), Model {})
-  low = fit.estimate.unseen_low
-  apart = sources.sum(source => log_likelihood([source], keys, low))
-  expect is_about(fit.deviance, 0.0)
-
-  // Two such lists fall short of the cutoff even with none unseen.
-  rise = 2.0 * (log_likelihood(sources, keys, low) - apart)
-  expect if sources.size == 2 { low == 0.0 and rise < 7.37 } else { is_about(rise, 7.377758908228) }
 }
 
 // With `counts[j]` keys on j lists, and every list as long as the others, a model of no pairs only

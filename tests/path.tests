@@ -2,7 +2,6 @@
 
 import random
 import unseen { Model, Pair, Source, Tally }
-import /test/support/truth { holds_truth }
 import ./helpers {
   both_kinds, counts_by_size, is_about, model_of, paired_counts, rivals_without_variation, tally_of,
 }
@@ -145,25 +144,4 @@ test "a path that reaches all the pairs of five lists doesn't give that model tw
   tally = tally_of(counts_by_size(5, [0, 4000, 1000, 500, 500, 1000]))
   expect rivals_without_variation(tally)[11..].map(model => model.pairs.size)
     == [10, 2, 3, 4, 5, 6, 7, 8, 9]
-}
-
-// Lists 0 and 1 lean on each other, as do 2 and 3, and 4 and 5.
-test "the interval across models holds the truth when three pairs of twelve lists are dependent" {
-  var rng = random.new(1), hits = 0
-  for _ in 0..40 {
-    var sources = List.filled_by(12, list => Source<Int> { name: "{list}", keys: [] })
-    for key in 0..1000 {
-      var on_last = false
-      for list, edit source in sources {
-        on_last = rng.chance(if list is 1 | 3 | 5 and on_last { 0.7 } else { 0.1 })
-        if on_last { source.keys.push(key) }
-      }
-    }
-
-    across = unseen.count(sources).compare().across_models()
-    if holds_truth(across, 1000, if_unlimited: :misses) { hits += 1 }
-  }
-
-  // 95% of 40 is 38, and chance moves that by about 1.4.
-  expect hits >= 34
 }

@@ -83,16 +83,6 @@ test "with nothing to go on, the population is only known to be at least what wa
 
 type Count = Int where 0 <= it <= 20
 
-test "lists with no overlap have no upper limit" (sizes: [Count; 4]) {
-  report = tally_of(List.filled_by(16, mask => {
-    if mask.count_ones() == 1 { sizes[mask.trailing_zeros()] } else { 0 }
-  })).compare()
-
-  expect report.fits.all(fit => fit.estimate.total() is none and fit.estimate.total_high() is none)
-  expect report.across_models().total_high() is none
-  expect report.fits.is_empty() == (sizes.count(size => size > 0) < 2)
-}
-
 test "the order of the lists doesn't change any model's answer" (lists: [List<Count>; 3]) {
   sources = List.filled_by(3, at => Source { name: "{at}", keys: lists[at] })
   tally = unseen.count(sources)
@@ -106,15 +96,6 @@ test "the order of the lists doesn't change any model's answer" (lists: [List<Co
     expect is_about(other.estimate.unseen else 0.0, fit.estimate.unseen else 0.0)
     expect is_about(other.estimate.unseen_high else 0.0, fit.estimate.unseen_high else 0.0)
   }
-}
-
-test "models with the same AIC stay in the order given" {
-  // These are one model under three names, so not even rounding tells them apart.
-  tied = each(["AB", "BA", "AB AB"], ["AB AB", "AB", "BA"]).map(model_of)
-  report = tally_of([0, 50, 50, 200, 200, 50, 50, 200])
-    .compare([Model {}, tied[0], model_of("AB AC"), tied[1], tied[2]])
-  expect report.fits.map(fit => fit.model) == tied + [model_of("AB AC"), Model {}]
-  expect report.fits[0].aic == report.fits[2].aic
 }
 
 test "a model that's given twice is reported twice" {

@@ -2,8 +2,17 @@
 // AICs a few digits apart. That difference mustn't choose between them.
 
 import random
-import unseen { Source, scaled_tally }
-import ./helpers { is_about, model_of, tally_of }
+import unseen { Model, Source, scaled_tally }
+import ./helpers { answers, is_about, model_of, tally_of }
+
+test "models with the same AIC stay in the order given" {
+  // These are one model under three names, so not even rounding tells them apart.
+  tied = each(["AB", "BA", "AB AB"], ["AB AB", "AB", "BA"]).map(model_of)
+  report = tally_of([0, 50, 50, 200, 200, 50, 50, 200])
+    .compare([Model {}, tied[0], model_of("AB AC"), tied[1], tied[2]])
+  expect report.fits.map(fit => fit.model) == tied + [model_of("AB AC"), Model {}]
+  expect report.fits[0].aic == report.fits[2].aic
+}
 
 test "of two models that both match the counts exactly, the one given first is the best" {
   report = tally_of([0, 21, 12, 7, 0, 0, 9, 0]).compare([model_of("AB AC"), model_of("AC BC")])

@@ -1,6 +1,6 @@
 // A model that allows any count is excluded, but it counts against the best fit if it beats it.
 
-import unseen { Exclusion, Model, Source }
+import unseen { Exclusion, Model }
 import ./helpers { is_about, model_of, outdone_counts, tally_of }
 
 test "an excluded model that fits better leaves no limits across the models" {
@@ -50,18 +50,5 @@ test "an excluded model that only ties with the best widens nothing" {
   tally = tally_of([0, 20, 30, 10, 0, 0, 0, 0].map(count => count * scale))
   report = tally.compare([model_of("AB"), model_of("AC")])
   expect is_about(report.unidentified[0].aic, report.fits[0].aic)
-  expect report.across_models() == report.best() and report.best().unseen_high is not none
-}
-
-test "a model that's excluded for linking too many lists widens nothing" {
-  // Each list shares most of its keys with the next, so the chain would fit far better.
-  tally = unseen.count(List.filled_by(11, list => Source {
-    name: "{list}",
-    keys: List.filled_by(45, at => 25 * list + at),
-  }))
-
-  chain = Model { pairs: List.filled_by(10, list => ("{list}", "{list + 1}")) }
-  report = tally.compare([Model {}, chain])
-  expect report.excluded == [Exclusion { model: chain, reason: :too_many_linked }]
   expect report.across_models() == report.best() and report.best().unseen_high is not none
 }

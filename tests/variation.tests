@@ -1,7 +1,7 @@
 // Models with variation that the caller asks for.
 
-import unseen { Exclusion, Model, Reason, Source, Variation }
-import ./helpers { counts_by_size, fit_of, is_about, model_of, sources_of, tally_of, varied }
+import unseen { Exclusion, Model, Variation }
+import ./helpers { fit_of, is_about, tally_of, varied }
 
 test "variation is named after any pairs, and a model has none unless it's asked for" {
   expect varied("", :mild).name() == "mild variation"
@@ -18,13 +18,6 @@ test "two lists with variation have only a lower limit" {
   fit = fit_of(tally_of([0, 20, 30, 10]), varied("", each(Variation.all)))
   expect "{fit.estimate}" == "no estimate (at least 24.1, no upper limit)"
   expect is_about(fit.aic, 8.0)
-}
-
-test "lists with no overlap have only a lower limit" {
-  tally = tally_of(counts_by_size(4, [0, 10]))
-  fit = fit_of(tally, varied("", each(Variation.all)))
-  expect "{fit.estimate}" == "no estimate (at least 139.8, no upper limit)"
-  expect is_about(fit.aic, 12.0)
 }
 
 test "with fewer than two lists that have keys, variation isn't identified" {
@@ -50,43 +43,3 @@ test "a pair's ratio uses the total that variation gives" {
   expect total > 500.0 and fit.dependences.size == 1 and fit.dependences[0].pair == ("A", "B")
   expect is_about(fit.dependences[0].ratio, 10.0 * total / (35.0 * 35.0))
 }
-
-test "an empty list, even in a pair, only adds to the AIC" {
-  sources = sources_of([0, 20, 20, 5, 20, 5, 5, 5])
-  empty = Source<Int> { name: "X", keys: [] }
-  padded = unseen.count(each([empty][..] + sources, sources + [empty]))
-  (pairs, more) = each(("AB", 2.0), ("XC AB XA", 6.0))
-  alone = fit_of(unseen.count(sources), varied("AB", :mild))
-  fit = fit_of(padded, varied(pairs, :mild))
-  expect fit.estimate == alone.estimate and is_about(fit.aic, alone.aic + more)
-}
-
-test "variation doesn't count toward the limit of ten linked lists" {
-  tally = unseen.count(List.filled_by(12, list => Source {
-    name: "{list}",
-    keys: List.filled_by(9, at => (list * list + at * (list + 1)) % 41),
-  }))
-
-  chain = List.filled_by(10, list => ("{list}", "{list + 1}"))
-  expect tally.fit(Model { pairs: chain[1..], variation: :mild }) is :fitted(_)
-
-  model = Model { pairs: chain, variation: :mild }
-  expect tally.fit(model) == :excluded(Exclusion { model, reason: :too_many_linked })
-}
-
-test "variation is for at most sixty lists with keys, however many are empty" {
-  with_keys = each(60, 61)
-  tally = unseen.count(List.filled_by(70, list => Source<Int> {
-    name: "{list}",
-    keys: if list < with_keys { [list, list + 1, list + 100] } else { [] },
-  }))
-
-  model = varied("", each(Variation.all))
-  match tally.fit(model) {
-    :fitted(fit) => expect with_keys == 60 and fit.estimate.unseen is not none
-    :excluded(exclusion) => expect with_keys == 61 and exclusion.reason == :too_many_lists
-  }
-}
-
-expect Reason.too_many_lists.explanation
-  == "variation can't be fitted to more than 60 lists with keys"

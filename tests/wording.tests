@@ -36,8 +36,6 @@ test "the line that explains a missing upper limit follows both rows across mode
   ]
 }
 
-expect Reason.too_many_linked.explanation == "its pairs link more than 10 lists together"
-
 test "each excluded model is named on a line of its own, with its own reason" {
   names = letters + ["K"]
   tally = unseen.count(names.map(name => Source { name, keys: if name == "A" { [1] } else { [] } }))

@@ -1,9 +1,22 @@
 // Lists that share no key only give a lower limit, which has a cutoff of its own.
 
 import random
-import unseen { Estimate, Model, Source }
+import unseen { Estimate, Model, Source, Variation }
 import /test/support/truth { holds_truth }
-import ./helpers { fit_of, tally_of }
+import ./formulas { log_likelihood }
+import ./helpers { answers, counts_by_size, fit_of, is_about, tally_of, varied }
+
+type Count = Int where 0 <= it <= 20
+
+test "lists with no overlap have no upper limit" (sizes: [Count; 4]) {
+  report = tally_of(List.filled_by(16, mask => {
+    if mask.count_ones() == 1 { sizes[mask.trailing_zeros()] } else { 0 }
+  })).compare()
+
+  expect report.fits.all(fit => fit.estimate.total() is none and fit.estimate.total_high() is none)
+  expect report.across_models().total_high() is none
+  expect report.fits.is_empty() == (sizes.count(size => size > 0) < 2)
+}
 
 // The answer across models for two catches of one size, which share `both` fish.
 fn two_catches(size: Int, both: Int, confidence: F64 = 0.95) -> Estimate {
@@ -13,6 +26,47 @@ fn two_catches(size: Int, both: Int, confidence: F64 = 0.95) -> Estimate {
 test "two catches with no overlap have a lower limit that's further out" {
   expect "{two_catches(43, 0)}" == "no estimate (at least 458.9, no upper limit)"
   expect "{two_catches(43, 0, 0.8)}" == "no estimate (at least 760.4, no upper limit)"
+}
+
+test "lists of equal size that don't overlap each count toward the lower limit" {
+  sources = List.filled_by(each(2, 3, 20), day => Source<Int> {
+    name: "{day}",
+    keys: [2 * day, 2 * day + 1],
+  })
+
+  keys = sources.flat_map(source => source.keys)
+  fit = fit_of(unseen.count(sources), Model {})
+  low = fit.estimate.unseen_low
+  apart = sources.sum(source => log_likelihood([source], keys, low))
+  expect is_about(fit.deviance, 0.0)
+
+  // Two such lists fall short of the cutoff even with none unseen.
+  rise = 2.0 * (log_likelihood(sources, keys, low) - apart)
+  expect if sources.size == 2 { low == 0.0 and rise < 7.37 } else { is_about(rise, 7.377758908228) }
+}
+
+test "lists with no overlap have only a lower limit" {
+  tally = tally_of(counts_by_size(4, [0, 10]))
+  fit = fit_of(tally, varied("", each(Variation.all)))
+  expect "{fit.estimate}" == "no estimate (at least 139.8, no upper limit)"
+  expect is_about(fit.aic, 12.0)
+}
+
+test "four lists with no overlap get both kinds, and no upper limit" {
+  tally = tally_of(counts_by_size(4, [0, 10]))
+  expect tally.rivals().size == 66
+  expect "{tally.compare().across_models()}" == "no estimate (at least 89.1, no upper limit)"
+  expect answers(tally.compare(), [Model {}][..] + tally.rivals()[64..]) == [
+    "independent: no estimate (at least 139.8, no upper limit), AIC 10.0",
+    "mild variation: no estimate (at least 139.8, no upper limit), AIC 12.0",
+    "strong variation: no estimate (at least 139.8, no upper limit), AIC 12.0",
+  ]
+}
+
+test "if the other lists don't overlap, there's only a lower limit" {
+  answer = tally_of([0, 10, 10, 0, 2, 3, 3, 0]).across_models_without("C")
+  expect answer.seen == 28 and answer.total_low().to_fixed(1) == "59.4"
+  expect "{answer}" == "no estimate (at least 31.4, no upper limit)"
 }
 
 test "if only the doubted list overlaps, the others' lower limit is for the confidence asked for" {
