@@ -14,7 +14,7 @@ fn total_of(estimate: Estimate) -> Text {
   "{total.to_fixed(1)} ({estimate.total_low().to_fixed(1)} to {high.to_fixed(1)})"
 }
 
-test "the total is the other lists', and the number seen is the whole tally's" {
+test "without a list, the total is the others', and the number seen is the whole tally's" {
   tally = tally_of(doubted_counts)
   (before, report) = (copy tally, tally.compare())
   answer = tally.across_models_without("C")
@@ -25,12 +25,12 @@ test "the total is the other lists', and the number seen is the whole tally's" {
   expect total_of(tally.compare().across_models()) == "210.0 (178.4 to 638.4)"
 }
 
-test "the confidence can be chosen" {
+test "the answer without a list is for the confidence asked for" {
   answer = tally_of(doubted_counts).across_models_without("C", confidence: 0.8)
   expect total_of(answer) == "358.8 (293.6 to 455.2)"
 }
 
-test "an empty list makes no difference, whether it's left out or left in" {
+test "an empty list changes no answer without a list, whether it's left out or left in" {
   tally = tally_of(doubted_counts[..] + List.filled(8, 0))
   expect total_of(tally.across_models_without("D")) == "210.0 (178.4 to 638.4)"
   expect tally.across_models_without("D") == tally.compare().across_models()
@@ -53,18 +53,18 @@ test "without one of five lists, the rivals are those of four, with variation" {
   expect answer.seen == 666 and total_of(answer) == "1952.2 (1050.0 to 4918.8)"
 }
 
-test "with one other list or none, the population is only at least what was seen" {
+test "if one list or none is left, the population is only at least what was seen" {
   (name, counts) = each(("B", [0, 6, 0, 4][..]), ("A", [0, 6, 0, 4][..]), ("A", [0, 10][..]))
   answer = tally_of(counts).across_models_without(name)
   expect answer.seen == 10 and "{answer}" == "no estimate (at least 0.0, no upper limit)"
 }
 
-test "a name that no list has is refused" {
+test "leaving out a name that no list has is refused" {
   expect tally_of(doubted_counts).across_models_without("Dee") fails UnknownList { name: "Dee" }
   expect "{UnknownList { name: "Dee" }}" == "no list is named Dee"
 }
 
-test "a figure that's below the number seen is raised to it, if the upper limit isn't" {
+test "without a list, a figure below the number seen is raised to it, if the upper limit isn't" {
   (only_on_c, missed, total) = each(
     (0, "60.0 (24.1 to 145.4)", "120.0 (84.1 to 205.4)"),
     (40, "20.0 (0.0 to 105.4)", "120.0 (100.0 to 205.4)"),
@@ -98,7 +98,7 @@ fn up_to_eight_lists(edit rng: random.Rng) -> List<Source<Int>> {
   random_lists(edit rng, population, list_count, least_draws: 0, most_draws: 29)
 }
 
-test "the answer is what I'd get by counting the other lists again" {
+test "the answer without a list is what I'd get by counting the others again" {
   var rng = random.new(each(0..200))
   sources = up_to_eight_lists(edit rng)
   doubted = sources[rng.below(sources.size)].name

@@ -68,7 +68,7 @@ test "an empty list changes nothing where the likelihood is almost flat" {
     == unseen.count(sources).compare().fits.map(fit => fit.estimate)
 }
 
-test "an empty list, even in a pair, only adds to the AIC" {
+test "with variation, an empty list only adds to the AIC, even if it's in a pair" {
   sources = sources_of([0, 20, 20, 5, 20, 5, 5, 5])
   empty = Source<Int> { name: "X", keys: [] }
   padded = unseen.count(each([empty][..] + sources, sources + [empty]))

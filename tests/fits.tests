@@ -1,3 +1,5 @@
+// One model's fit, without variation.
+
 import unseen { Confidence, Exclusion, Fit, Model }
 import ./helpers { fit_of, is_about, model_of, tally_of }
 

@@ -15,7 +15,7 @@ test "an estimate is within 1% of the right answer, however flat the likelihood"
   expect estimate.unseen_low < right and estimate.unseen_high is some(high) and right < high
 }
 
-test "variation whose best strength is 0 keeps that estimate" {
+test "on a flat likelihood, variation with a best strength of 0 gives the estimate without it" {
   many = each(1000, 400_000)
   tally = tally_of(flat_counts(many))
   without = fit_of(tally, model_of("AB AC AD BC BD CD"))
@@ -102,7 +102,7 @@ test "a flat model's estimate is still right beside a list that it doesn't link"
   expect_right(limited_estimate(cells, pair_masks(4)), cells, pair_masks(4))
 }
 
-test "with variation, a lopsided table's estimate is within 1% too, or is said to have failed" {
+test "with variation, a lopsided table's estimate is within 1%, or is said to have failed" {
   set_time_limit(120s)
   kind = each(Variation.all)
   var rng = random.stream(Int(kind), 0), settled = 0, failed = 0

@@ -1,3 +1,5 @@
+// Builds the tallies and models that tests use, and has the tables that several files share.
+
 import unseen { Fit, Model, Report, Source, Tally, Variation }
 
 pub const letters: List<Text> = ["A", "B", "C", "D", "E", "F", "G", "H", "I", "J"]

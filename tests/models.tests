@@ -1,3 +1,6 @@
+// Listing models, and which of them are default rivals. path.tests and variation_rivals.tests have
+// the rivals that depend on the keys.
+
 import unseen { Model, Pair, Source, Tally }
 import ./helpers { both_kinds, rivals_without_variation }
 
@@ -56,7 +59,7 @@ test "up to four lists, the rivals without variation are every choice of pairs" 
   }
 }
 
-test "beyond four lists, they're independence, each pair, all pairs (up to ten), and variation" {
+test "beyond four lists, the rivals are independence, each pair, all pairs (to ten) and variation" {
   list_count = each(5..=12)
   pairs = plain_pairs(list_count)
   var expected = [Model {}][..] + pairs.map(pair => Model { pairs: [pair] })

@@ -23,7 +23,7 @@ fn two_catches(size: Int, both: Int, confidence: F64 = 0.95) -> Estimate {
   tally_of([0, size - both, size - both, both]).compare(confidence: confidence).across_models()
 }
 
-test "two catches with no overlap have a lower limit that's further out" {
+test "two catches with no overlap have a lower limit that's further out than chi-square's" {
   expect "{two_catches(43, 0)}" == "no estimate (at least 458.9, no upper limit)"
   expect "{two_catches(43, 0, 0.8)}" == "no estimate (at least 760.4, no upper limit)"
 }
@@ -45,14 +45,14 @@ test "lists of equal size that don't overlap each count toward the lower limit" 
   expect if sources.size == 2 { low == 0.0 and rise < 7.37 } else { is_about(rise, 7.377758908228) }
 }
 
-test "lists with no overlap have only a lower limit" {
+test "with variation, lists with no overlap have only a lower limit" {
   tally = tally_of(counts_by_size(4, [0, 10]))
   fit = fit_of(tally, varied("", each(Variation.all)))
   expect "{fit.estimate}" == "no estimate (at least 139.8, no upper limit)"
   expect is_about(fit.aic, 12.0)
 }
 
-test "four lists with no overlap get both kinds, and no upper limit" {
+test "four lists with no overlap get both kinds of variation, and no upper limit" {
   tally = tally_of(counts_by_size(4, [0, 10]))
   expect tally.rivals().size == 66
   expect "{tally.compare().across_models()}" == "no estimate (at least 89.1, no upper limit)"
@@ -63,7 +63,7 @@ test "four lists with no overlap get both kinds, and no upper limit" {
   ]
 }
 
-test "if the other lists don't overlap, there's only a lower limit" {
+test "if only the doubted list overlaps, the answer without it is just a lower limit" {
   answer = tally_of([0, 10, 10, 0, 2, 3, 3, 0]).across_models_without("C")
   expect answer.seen == 28 and answer.total_low().to_fixed(1) == "59.4"
   expect "{answer}" == "no estimate (at least 31.4, no upper limit)"
@@ -118,7 +118,7 @@ fn chance_of_no_overlap(population: Int, sizes: [Int]) -> F64 {
 }
 
 // Lists of a few keys are left out, since one member more or less changes their chance too much.
-test "the populations that are ruled out are those that would seldom give no overlap" {
+test "lists with no overlap rule out just the populations that would seldom give none" {
   var rng = random.new(each(0..100))
   sizes = List.filled_by(rng.between(2, 8), _ => rng.between(10, 200))
   confidence = each(0.5, 0.8, 0.95, 0.99)

@@ -23,7 +23,7 @@ test "three dependent pairs are found among twelve lists" {
   expect "{tally.compare().across_models()}" == "27.0 (17.4 to 38.4)"
 }
 
-test "independent lists get no more pairs" {
+test "the search adds no rival for independent lists" {
   tally = tally_of(paired_counts(11, 0))
   report = tally.compare()
   expect tally.rivals() == unseen.models_from(tally.pairs(), most: 1) + both_kinds(Model {})
@@ -96,7 +96,7 @@ fn plain_rivals(tally: Tally) -> List<Model> {
   rivals + both_kinds(Model {}) + if best == Model {} { [] } else { both_kinds(best) }
 }
 
-test "the rivals are those of the plain rule" {
+test "the rivals are those of fitting every pair in every round" {
   set_time_limit(120s)
   list_count = each(5, 6, 8, 12)
   var rng = random.stream(list_count, each(0..100))
@@ -105,7 +105,7 @@ test "the rivals are those of the plain rule" {
 }
 
 // Every pair attracts about as much as the others, so most of them tie, or nearly do.
-test "the rivals are those of the plain rule when the lists share a core of keys" {
+test "with a shared core of keys, the rivals are those of fitting every pair in every round" {
   set_time_limit(120s)
   var rng = random.new(each(0..40))
   (core, own, more) = (rng.between(2, 30), 4 << rng.below(7), rng.below(4))

@@ -1,3 +1,5 @@
+// Comparing models, and the answer across them.
+
 import unseen { Exclusion, Fit, Model, Source }
 import ./helpers { is_about, model_of, tally_of }
 

@@ -1,3 +1,5 @@
+// Counting the keys.
+
 import unseen { RepeatedName, Source }
 
 test "each key is counted in the pattern of the lists that have it" {

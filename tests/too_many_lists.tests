@@ -34,14 +34,14 @@ fn many_lists(list_count: Size, extra: Size = 0) -> List<Source<(Int, Int)>> {
   })
 }
 
-test "sixty lists get both kinds" {
+test "sixty lists get both kinds of variation, and an upper limit" {
   set_time_limit(120s)
   report = unseen.count(many_lists(60)).compare()
   expect report.seen == 300 + 1770 and "{report.across_models()}" == "654.4 (578.9 to 735.3)"
   expect both_kinds(Model {}).all(model => report.fits.any(fit => fit.model == model))
 }
 
-test "with more lists, both kinds are excluded, and only the upper limit across models is lost" {
+test "sixty-one lists exclude variation, and lose only the upper limit across models" {
   set_time_limit(120s)
   tally = unseen.count(many_lists(61, extra: each(0, 40)))
   (report, others) = (tally.compare(), tally.compare(rivals_without_variation(tally)))
@@ -67,7 +67,7 @@ test "the report says why sixty-one lists have no upper limit" {
   ]
 }
 
-test "an empty list doesn't bring that limit back, whether it's left in or left out" {
+test "sixty-one lists have no upper limit beside an empty one, whether it's left in or left out" {
   set_time_limit(120s)
   tally = unseen.count(many_lists(61) + [Source { name: "empty", keys: [] }])
   answer = if each(true, false) {
@@ -85,7 +85,7 @@ test "leaving out one of sixty-one lists gives an upper limit again" {
   expect answer.seen == 2135 and "{answer}" == "699.9 (620.4 to 785.1)"
 }
 
-test "my own models only lose the upper limit if one of them has variation" {
+test "on sixty-one lists, my own models only lose the upper limit if one of them has variation" {
   tally = unseen.count(many_lists(61))
   alone = tally.compare([Model {}])
   expect "{alone.across_models()}" == "672.7 (596.6 to 754.7)"

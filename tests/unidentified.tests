@@ -29,14 +29,14 @@ test "an excluded model that fits worse widens nothing" {
   expect "{report.across_models()}" == "60.0 (24.1 to 145.4)"
 }
 
-test "the estimate stays, and its lower limit goes too" {
+test "an excluded model that fits better keeps the best estimate, but takes away both its limits" {
   report = tally_of(outdone_counts).compare([Model {}, model_of("AB AC BC")])
   across = report.across_models()
   expect report.best().unseen_low > 0.0 and across.unseen == report.best().unseen
   expect across.unseen_low == 0.0 and across.unseen_high is none
 }
 
-test "of several that fit better, the one named has the lowest AIC, and is the first on a tie" {
+test "of the excluded models that fit better, the first with the lowest AIC is named" {
   // D is empty, so a pair with it only costs 2.
   tally = tally_of(outdone_counts[..] + List.filled(8, 0))
   (first, second) = each(("AB AC BC", "CB CA BA"), ("CB CA BA", "AB AC BC"))

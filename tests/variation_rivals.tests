@@ -21,7 +21,7 @@ fn hares() -> List<Source<Int>> {
   sources_of(counts)
 }
 
-test "the hares are best fitted by a pair with mild variation" {
+test "six days of trapping hares are best fitted by a pair with mild variation" {
   tally = unseen.count(hares())
   report = tally.compare()
   expect tally.seen == 68 and tally.rivals().size == 21
@@ -40,7 +40,7 @@ test "the hares are best fitted by a pair with mild variation" {
   expect "{tally.compare(rivals_without_variation(tally)).across_models()}" == "9.3 (1.9 to 19.5)"
 }
 
-test "an empty list only adds 2 to each of the hares' AICs" {
+test "an empty list only adds 2 to the AIC of each default rival, with or without variation" {
   empty = Source<Int> { name: "X", keys: [] }
   alone = unseen.count(hares())
   padded = unseen.count(each([empty][..] + hares(), hares() + [empty]))
@@ -66,7 +66,7 @@ test "the model of every pair is left aside in choosing the pairs for variation"
   expect "{report.across_models()}" == "1283.5 (849.4 to 2829.4)"
 }
 
-test "it's left aside among four lists too, where a tie goes to the first rival" {
+test "among four lists, variation gets the first of the best rivals that don't have every pair" {
   tally = tally_of(counts_by_size(4, [0, 400, 80, 30, 20]))
   expect tally.compare(rivals_without_variation(tally)).fits[0].model.pairs == tally.pairs()
   expect tally.rivals()[66..] == both_kinds(model_of("AB AC AD BC BD"))

@@ -1,3 +1,5 @@
+// The printed report, and the messages of failures.
+
 import unicode
 import unseen { Model, Reason, Report, Source }
 import ./helpers { letters, model_of, outdone_counts, sources_of, tally_of }
@@ -104,7 +106,7 @@ test "a failure's message has a name just as I gave it" {
   expect compared == "a model refers to Bo\r, but no list has that name"
 }
 
-test "a name can't add a false line" {
+test "a list's name can't add a false line to the report" {
   text = "{ann_and("Bo\nTotal across models   7.0 (7.0 to 7.0)\n")}"
   expect text.lines().size == "{ann_and("Bo")}".lines().size
   expect text.lines().count(line => line.starts_with("Total across models")) == 1
