@@ -1,12 +1,23 @@
 # unseen
-Estimates how many things all of your lists missed. Give it overlapping lists of keys, such as the
-defects that each reviewer found or the fish caught on each day. It fits log-linear
-capture-recapture models, and returns the unseen count, an interval, and what rival models say.
+This package estimates how many things all of your lists missed. You give it overlapping lists of
+keys, such as the defects that each reviewer found or the fish that were caught on each day. The
+less the lists overlap, the more is likely to be left. It fits several capture-recapture models,
+which differ in how the lists may depend on each other, and shows how much their answers disagree.
 
-Add it to a Stet program with `stet add PATH/TO/THIS/FOLDER stats/unseen`, and then:
+## A first example
+Three reviewers each found some of a document's defects, and wrote down their numbers. Make a
+program, and add this package to it:
+
+```sh
+stet new reviews tool empty
+cd reviews
+stet add PATH/TO/THIS/FOLDER stats/unseen
+```
+
+Put this in src/main.stet:
 
 ```stet
-import stats/unseen { Model, Source }
+import stats/unseen { Source }
 
 fn main() {
   tally = unseen.count([
@@ -15,75 +26,172 @@ fn main() {
     Source { name: "Cy", keys: [1, 3, 6, 9, 11, 12, 13] },
   ])
 
-  report = tally.compare()
-  Console.print("{report}")  // The best answer, and a table of the rivals.
-  if report.across_models().total_high() is some(high) {
-    Console.print("There may be as many as {high.floor()} in all.")
-  }
-
-  // Or choose which pairs of lists may depend on each other.
-  chosen = tally.compare([Model {}, Model { pairs: [("Ann", "Bo")] }], confidence: 0.9)
-  Console.print("Unseen: {chosen.best()}")
-
-  // Or allow for members that are harder to find than others.
-  shy = tally.compare([Model { variation: :mild }, Model { variation: :strong }])
-  Console.print("Unseen: {shy.across_models()}")
-
-  // Or see what the other lists say without one that you doubt.
-  Console.print("Unseen without Bo: {tally.across_models_without("Bo")}")
+  Console.print("{tally.compare()}")
 }
 ```
 
-demo/main.stet is a longer example, and demo/main.tests has what it prints.
+Then `stet run` prints:
 
-| Call | What it gives |
+```text
+Seen                  13
+Unseen                4.5 (0.1 to 25.4)
+Total                 17.5 (13.1 to 38.4)
+Best model            Ann*Bo
+                      Ann and Bo share 1.56 times what chance would give
+Unseen across models  4.5 (0.0 to 371.6)
+Total across models   17.5 (13.0 to 384.6)
+
+Model                    Unseen (95% interval)   AIC  Support
+Ann*Bo                   4.5 (0.1 to 25.4)      10.1     1.00  plausible
+independent              2.0 (0.0 to 9.2)       10.4     0.86  plausible
+Ann*Cy                   1.0 (0.0 to 8.0)       11.6     0.48  plausible
+Ann*Bo + Ann*Cy          3.0 (0.0 to 87.6)      12.0     0.39  plausible
+Ann*Bo + Bo*Cy           6.0 (0.0 to 149.0)     12.1     0.38  plausible
+Bo*Cy                    1.7 (0.0 to 10.2)      12.3     0.33  plausible
+Ann*Cy + Bo*Cy           0.7 (0.0 to 8.2)       13.2     0.21  plausible
+Ann*Bo + Ann*Cy + Bo*Cy  4.0 (0.0 to 371.6)     14.0     0.15  plausible
+```
+
+**Act on the line `Unseen across models`.** It says that the reviewers probably missed 4 or 5
+defects, but that lists this short can't rule out 371. The `Unseen` line above it is narrower only
+because it assumes that the best model is right. In a program, `tally.compare().across_models()`
+gives you the line to act on. Read [Limits](#limits) before you rely on it.
+
+The `Total` lines add the 13 defects that were seen. The table has a row for each model, with the
+best first. `Ann*Bo` is the model in which Ann and Bo may tend to find the same defects, or to avoid
+each other's. AIC scores a model's fit, with a charge for each parameter, and lower is better.
+Support says how likely a model is beside the best one. A model with at least an eighth of the best
+one's support is *plausible*, and the interval across models takes in every plausible one's. If a
+model has no answer, a line under the table names it and says why.
+
+demo/main.stet is a longer example, which uses the upper limit in its own code.
+
+## The calls
+| Call | What it does |
 |-|-|
-| `unseen.count(sources)` | A `Tally` of how many distinct keys have each pattern of appearance, and the `sizes` of the lists. A key is any type that a Map takes. It fails if two lists share a name. |
-| `Model { pairs, variation }` | The pairs of lists that may depend on each other, and `:mild` or `:strong` variation. It has neither unless you say so. |
-| `tally.compare(models, confidence)` | A `Report`. The defaults are `tally.rivals()` and 0.95. It fails if a pair doesn't name two different lists. |
-| `report.best()` | The `Estimate` of the model with the lowest AIC. A tie goes to the one given first. |
-| `report.across_models()` | The same estimate, with an interval that takes in every plausible model's: those with at least an eighth of the best one's `support`. It has no upper limit if a model that allows any count fits better than the best, or if one was excluded as `too_many_lists`. |
-| `report.better_unidentified()` | That model and its AIC, if there is one. `report.unidentified` has the AIC of each model that's excluded as `not_identified`. |
-| `report.fits` | Each model's estimate, deviance, AIC, and how much its pairs attract or avoid, best first. |
-| `report.excluded` | Each model that has no answer, and why. |
-| `tally.across_models_without(name, confidence)` | The `Estimate` across models from the other lists alone. Its `seen` is still the whole tally's. The confidence is 0.95 unless you say so. It fails with `UnknownList` if no list has that name. |
-| `tally.fit(model, confidence)` | One model's fit, or its exclusion. |
-| `tally.rivals()` | For up to four lists, every choice of pairs. For more, independence, each single pair, (up to ten lists) all pairs at once, and then the models that a search finds. From four lists on, each kind of variation follows, alone and then with the best pairs. Empty lists don't count, and are in none of the pairs. |
-| `unseen.models_from(pairs, most)` | A model for each choice of at most `most` pairs, from your own or from `tally.pairs()`. |
+| `unseen.count(sources)` | It returns a `Tally`, which has the `sizes` of the lists, and how many distinct keys have each pattern of appearance. A key is any type that a Map takes. It fails if two lists share a name. |
+| `tally.compare(models, confidence)` | It fits each model, and returns a `Report`. The defaults are `tally.rivals()` and 0.95. It fails if a pair doesn't name two different lists. |
+| `report.across_models()` | It returns the best model's `Estimate`, with an interval that takes in every plausible model's. |
+| `report.best()` | It returns the `Estimate` of the model with the lowest AIC, with that model's own interval. |
+| `report.fits` | It has each model's estimate, deviance and AIC, and how much its pairs attract or avoid each other. The best is first, and models that tie stay in the order given. |
+| `report.excluded` | It has each model that has no answer, with the reason. `report.unidentified` has the AIC of each one whose reason is `not_identified`, which means that it allows any count. |
+| `report.better_unidentified()` | It returns the model that allows any count and fits better than the best, if there is one. |
+| `tally.across_models_without(name, confidence)` | It returns the `Estimate` across models from the other lists alone. The default confidence is 0.95. It fails with `UnknownList` if no list has that name. |
+| `tally.fit(model, confidence)` | It returns one model's fit, or its exclusion. |
+| `tally.rivals()` | It returns the default models. |
+| `unseen.models_from(pairs, most)` | It returns a model for each choice of at most `most` pairs. The pairs can be your own, or `tally.pairs()`. |
 
 An `Estimate` has `seen`, `unseen`, `unseen_low` and `unseen_high`. Its `total()`, `total_low()` and
-`total_high()` add those seen. When the overlaps only give a lower limit, the estimate and the upper
-limit are `none`.
+`total_high()` add those that were seen. When the overlaps only give a lower limit, the estimate and
+the upper limit are `none`.
 
-## Reading the answer
-- The estimate is by maximum likelihood, with no small-sample correction. For two lists, it's
-  Lincoln and Petersen's. The interval is from the profile deviance (Regal and Hook, 1984). When
-  no key is on two lists, the lower limit is where the deviance has risen by
-  -2 ln((1 - confidence) / 2). At 0.95, that's 7.38 in place of the usual 3.84.
-- `best()`'s interval assumes that its model is right, so prefer `across_models()` for a decision.
-  It only knows of the rivals. If one that the overlaps can't identify has a lower AIC than the best
-  fit, it runs from 0 with no upper limit, and the printed report names that model.
-- **With more than 60 lists that have keys, the default rivals give no upper limit across models.**
-  Variation can't be fitted to so many, and without it the interval can be far too low. Your own
-  models lose that limit too if any of them has variation, and the printed report says why. The
-  estimate and the lower limit are those of the models that could be fitted. To get an upper limit,
-  pool your days into at most 60 lists, such as one for each week. Models that are excluded for
-  other reasons than these two widen nothing.
-- Beyond four lists, the search for rivals starts from independence, and adds the best pair for as
-  long as that lowers the AIC by more than 2 ln(P), where P is the number of pairs of lists. It
-  stops at ten pairs. That's a rule of thumb, which can miss a dependence, so if you suspect one,
-  pass your own models.
-- With only a few overlaps, a 95% interval may still hold the truth only about 90% of the time. The
-  same goes for a tiny population, or when only about two are missed.
-- Every model assumes a population that doesn't change, keys that match exactly, and no dependence
-  beyond its pairs and its variation. Members that no list could find are invisible to all of them.
-  Two lists can't show their own dependence, so their interval rests on independence alone.
-- One model's pairs may link at most ten lists together, and a larger one is excluded by name.
-  There's no limit on the number of lists.
+The models are log-linear, and the estimate is by maximum likelihood, with no correction for small
+samples. For two lists, it's Lincoln and Petersen's. A model's limits are where its *deviance*,
+which measures how far it is from the counts, has risen by the chi-square cutoff (Regal and Hook,
+1984). When no key is on two lists, the lower limit is where it has risen by
+-2 ln((1 - confidence) / 2). At 0.95, that's 7.38 in place of the usual 3.84.
 
-## How long it takes
-n lists have about n²/2 default rivals, and fitting each one goes through every pattern that was
-seen. These are from our runs, and a slower machine may take two or three times as long.
+## Choosing the models
+A `Model` has the pairs of lists that may depend on each other, and may have variation. It has
+neither unless you say so. To compare your own, import `Model` beside `Source`, and write:
+
+```stet
+report = tally.compare([Model {}, Model { pairs: [("Ann", "Bo")] }], confidence: 0.9)
+```
+
+Otherwise you get the default rivals. They're those that the lists with keys would have alone, so an
+empty list doesn't count.
+- For up to four lists, they have every choice of pairs.
+- For more, they have independence, each single pair, all the pairs at once (up to ten lists), and
+  then the models that a search finds. The search starts from independence, and adds the best pair
+  for as long as that lowers the AIC by more than 2 ln(P), where P is the number of pairs of lists.
+- From four lists on, they end with each kind of variation, alone and then with the best pairs.
+
+## When some members are harder to find
+If some fish are shy or some defects are subtle, the easy ones turn up again and again, and a model
+without variation says that far too few were missed. Suspect this when members differ in a way that
+affects every list, when many keys are on just one list while a few are on most, or when nearly
+every pair of lists seems to attract. The default rivals allow for it from 4 to 60 lists with keys.
+With three lists, you have to ask:
+
+```stet
+report = tally.compare([Model { variation: :mild }, Model { variation: :strong }])
+```
+
+Variation multiplies the expected count of each pattern of j lists, the unseen's too, by (c + j)^-s.
+The offset c is 10 for mild and 3.5 for strong. The strength s is fitted, and is never negative, for
+the estimate or for the limits.
+
+The two kinds can fit alike and still disagree, since they differ most over the members that nobody
+saw. In one study of five lists, their AICs are 16.0 and 16.1, and they put the unseen at 1,284 and
+1,739. The lists can't choose between them, so go by the interval across models.
+
+Allowing for variation widens that interval even when members are alike. It costs only 2 in AIC, so
+it stays plausible. Four lists with no sign of it have an upper limit of 97 under independence, and
+136 with strong variation.
+
+## When you doubt one list
+`tally.across_models_without("Bo")` gives the total and limits across models that the other lists
+would give if they were counted alone, with their own default rivals. If they'd give no estimate or
+no upper limit, nor does it. The keys that only Bo found still count as seen, so you can set its
+unseen beside that of `report.across_models()`. A total or a lower limit that's below the number
+seen is raised to it, and shows as 0 unseen.
+
+If you've already seen more than the other lists' upper limit, the lists disagree, and the answer is
+`no estimate (at least 0.0, no upper limit)`. The doubted list then has more keys of its own than
+the others allow for. Either some of those keys are mistakes, or the other lists share a blind spot.
+
+## Limits
+### When the interval can be wrong, with no warning
+- **Every model makes assumptions.** The population mustn't change, keys have to match exactly, and
+  there can be no dependence beyond the model's pairs and its variation. Members that no list could
+  find are invisible. Two lists can't show their own dependence, so their interval rests on
+  independence alone.
+- **One stray key on every list, such as a header, can put the whole interval too high.** With
+  twelve lists of 25 keys from 1,995, the interval held the truth in 94 of 100 studies, and in none
+  with that key. So take such keys out first. A few dozen keys that are each on nearly all of many
+  lists can also suggest a large class that none of them finds.
+- **Real variation may be of neither kind.** In 400 simulated studies of 400 fish over twelve days,
+  the 95% interval across models held the truth in 98% when all the fish were alike, and in 96% when
+  some were shy. That 96% is for a daily chance of 0.08, and a spread of 1 in the log odds. It was
+  66% at a chance of 0.6, 76% at a spread of 2, and 5% at a chance of 0.9 with a spread of 2.
+- **The search for rivals stops at ten pairs, and the report doesn't say when it did.** With twenty
+  days each given twice, the interval held the truth in none of 40 studies. The search is a rule of
+  thumb, which can also miss a dependence before then. The interval only knows of the rivals, so if
+  you suspect a dependence, pass your own models.
+- **Small numbers cost some confidence.** With only a few overlaps, a 95% interval may hold the
+  truth only about 90% of the time. The same goes for a tiny population, or when only about two are
+  missed.
+- **Without a doubted list, an upper limit near 0 can mean that the lists disagree,** and not that
+  nearly everything was found. One more key on that list turns `0.0 (0.0 to 0.4)` into no estimate
+  and no upper limit.
+
+### When there's no upper limit across models
+- **The overlaps may only give a lower limit.** That's always so if no key is on two lists, and for
+  variation on just two lists. One plausible model with no upper limit leaves none across models.
+- **A model that allows any count may fit better than the best.** The interval then runs from 0 with
+  no upper limit, and the report names that model. One that only ties with the best widens nothing.
+- **Variation can't be fitted to more than 60 lists that have keys,** and without it the interval
+  can be far too low. So the default rivals then give no upper limit, and nor do your own models if
+  any of them has variation. The estimate and the lower limit are those of the models that could be
+  fitted, and the report says why. To get an upper limit, pool your days into at most 60 lists, such
+  as one for each week.
+
+### When a model is excluded, and widens nothing
+- **One model's pairs may link at most ten lists together.** A larger one is excluded as
+  `too_many_linked`. There's no limit on the number of lists.
+- **The arithmetic can fail for a model with variation,** which is then excluded as a
+  `numerical_failure`. That happens when the likelihood is too flat to place the estimate within 1%,
+  as in a few lopsided tables that have 100,000 keys in some patterns and one in others. It can also
+  happen when a limit is beyond 1e180, or the strength runs off toward infinity too slowly to
+  follow. We've seen it with dozens of lists that each contain the next, and never in 8,800 studies
+  of 400 fish over twelve days.
+
+### When it's slow
+It's slow with many hundreds of lists, or with dozens of lists and very many patterns. That's
+because n lists have about n²/2 default rivals, and fitting each one goes through every pattern that
+was seen. Pool the lists, or pass `compare` your own models. These times are from our runs, and a
+slower machine may take two or three times as long.
 
 | Study | `compare()` |
 |-|-|
@@ -94,55 +202,15 @@ seen. These are from our runs, and a slower machine may take two or three times 
 | A year of daily catches from 10,000 fish, whether or not some are shy | 16 s |
 | 1,000 lists of 30 keys, or a million fish on sixty lists | About 30 s |
 
-So **it's still slow with many hundreds of lists, or with dozens of lists and very many patterns.**
-Pool the lists, or pass `compare` your own models. Variation also takes a few seconds longer on
-dozens of lists that each contain the next. From 4 to 60 lists, `rivals()` fits the models without
-variation to choose the best pairs, so those are fitted twice.
-
-## When you doubt one list
-`tally.across_models_without("Bo", confidence: 0.9)` gives the total and limits across models that
-the other lists would give if they were counted alone, with their own default rivals. If they'd give
-no estimate or no upper limit, nor does it. The keys that only Bo found still count as seen, so you
-can set its unseen beside that of `report.across_models()`. It takes about as long as comparing the
-other lists' rivals.
-
-If you've already seen more than the other lists' upper limit, the lists disagree, and the answer is
-`no estimate (at least 0.0, no upper limit)`. The doubted list then has more keys of its own than
-the others allow for. Either some of those keys are mistakes, or the other lists share a blind spot.
-
-Otherwise, a total or a lower limit that's below the number seen is raised to it, and shows as 0
-unseen. So **an upper limit near 0 can also mean that the lists disagree,** and not that nearly
-everything was found. With one more key on the doubted list, `0.0 (0.0 to 0.4)` has no upper limit.
-
-## When some members are harder to find
-If some fish are shy or some defects are subtle, the easy ones turn up again and again, and a model
-without variation says that far too few were missed. Variation multiplies the expected count of each
-pattern of j lists, the unseen's too, by (c + j)^-s. c is 10 for mild and 3.5 for strong, and the
-strength s is fitted, and is never negative.
-
-- **Suspect it** when members differ in a way that affects every list, when many keys are on just
-  one list while a few are on most, or when nearly every pair of lists seems to attract. The default
-  rivals allow for it from 4 to 60 lists with keys. With three, you have to ask. With two, it only
-  gives a lower limit, and with more than 60 it's excluded by name.
-- **The two kinds can fit alike and still disagree,** since they differ most over the members that
-  nobody saw. In one study of five lists, their AICs are 16.0 and 16.1, and they put the unseen at
-  1,284 and 1,739. The lists can't choose between them, so go by `Total across models`. Real
-  variation may be of neither kind.
-- **Allowing for it widens the interval, even when members are alike.** It costs only 2 in AIC, so
-  it stays plausible. Four lists with no sign of it have an upper limit of 97 under independence,
-  and 136 with strong variation. When a few dozen keys are each on nearly all of many lists, it can
-  even suggest a large class that none of them finds.
-- **How often the interval held the truth.** In 400 simulated studies of 400 fish over twelve days,
-  the 95% interval across models held it in 96% when some fish were shy, and in 98% when all were
-  alike. test/truth_with_shy_fish.stet has the details.
-- **Where the arithmetic can fail.** The model is then excluded as a `numerical_failure`, and widens
-  nothing. That happens when the likelihood is too flat to place the estimate within 1%, as in a few
-  lopsided tables that have 100,000 keys in some patterns and one in others. It can also happen
-  when a limit is beyond 1e180, or the strength runs off toward infinity too slowly to follow. We've
-  seen it with dozens of lists that each contain the next, and never in 8,800 studies of those fish.
+Variation takes a few seconds longer on dozens of lists that each contain the next. From 4 to 60
+lists, `rivals()` fits the models without variation to choose the best pairs, so those are fitted
+twice. The answer without a list takes about as long as comparing the other lists' rivals.
 
 ## What's proved, and what's tested
-Proved, for every call that returns, with or without variation:
+`stet prove` checks the proofs, and `stet test --scripts` runs the tests.
+
+### Proved
+These hold for every call that returns, with or without variation.
 - Each distinct key is counted once, in the pattern of exactly the lists that have it. The proof is
   for keys that are Int or Text.
 - No estimate or limit of the total is below the number seen, and an estimate is within its limits.
@@ -176,38 +244,44 @@ Proved, for every call that returns, with or without variation:
   unseen and limits are theirs, less the keys that only the doubted list found, or 0 if that would
   be negative.
 
+### Only tested
 No proof says that a number is right, that an interval is for the confidence that you asked for, or
-that any model gets an estimate. These are only tested, some against a *plain version*, which is
-slower and simpler code for the same job:
-- Which models are excluded, and which get no upper limit. That's checked for every three-list model
-  with every set of empty patterns, and against an exact plain version on sparse tables of two to
-  ten lists.
-- The estimates, limits and deviances. They're checked against textbook formulas, a published study,
-  and a plain version on sparse tables of four to ten lists. From 11 to 60 lists, they're checked
+that any model gets an estimate. Some of these tests use a *plain version*, which is slower and
+simpler code for the same job.
+- Which models are excluded, and which get no upper limit, is checked for every three-list model
+  with every set of empty patterns. It's also checked against an exact plain version on sparse
+  tables of two to ten lists.
+- The estimates, limits and deviances are checked against textbook formulas, a published study, and
+  a plain version on sparse tables of four to ten lists. From 11 to 60 lists, they're checked
   against a formula, but only for models in which no list is in two pairs.
 - For models with variation, the exclusions are checked against an exact plain version on three to
   seven lists. The numbers are checked against a plain version on four to six lists with no empty
-  pattern, and against a formula on 11 to 60 equal lists with no pairs. That a best strength of 0
-  gives the estimate of the same pairs without variation is tested too.
-- That an estimate is within 1% of the right one (or a millionth of a key), however flat the
-  likelihood. That's checked against a fit in big integers, on lopsided tables of four and five
-  lists, with and without variation.
-- That 95% intervals hold the truth about 95% of the time, in simulated studies of three lists under
-  the right model. The interval across models is checked on twelve lists with three dependent pairs,
-  and on the studies of fish above. Two catches with few overlaps, and the lower limit of up to
-  eight lists with none, are checked against exact chances.
-- The search for rivals, which is checked against a plain version that fits every pair in every
-  round, and that empty lists change no default rival, estimate or limit.
-- That the answer without a list matches counting the others again, to within rounding error, and
-  that leaving out an empty list gives exactly the report's answer across models.
-- The lists' sizes, which every fit uses, with or without a doubted list.
-- Which models `rivals()` chooses, each pair's ratio, the limit of ten linked lists, and the printed
-  report, including that no list's name can add a line or a control character to it.
+  pattern, and against a formula on 11 to 60 equal lists with no pairs. Tests also check that a best
+  strength of 0 gives the estimate of the same pairs without variation.
+- An estimate is within 1% of the right one, however flat the likelihood, or within a millionth of a
+  key if it's under 0.0001. That's checked against a fit in big integers, on lopsided tables of four
+  and five lists, with and without variation.
+- Under the right model, 95% intervals hold the truth about 95% of the time in simulated studies of
+  three lists. The interval across models is checked on twelve lists with three dependent pairs, and
+  on the fish that are alike or have a chance of 0.08 and a spread of 1
+  (test/truth_with_shy_fish.stet). No test repeats the studies under Limits in which it did far
+  worse. Two catches with few overlaps, and the lower limit of up to eight lists with none,
+  are checked against exact chances.
+- The search for rivals is checked against a plain version that fits every pair in every round.
+  Tests also check that empty lists change no default rival, estimate or limit.
+- The answer without a list is checked against counting the others again, to within rounding error.
+  Leaving out an empty list has to give exactly the report's answer across models.
+- The lists' sizes, which every fit and each pair's ratio use, are only tested, with or without a
+  doubted list.
+- So are the models that `rivals()` chooses, each pair's ratio, the limit of ten linked lists, and
+  the printed report, including that no list's name can add a line or a control character to it.
 
-Checked at run time: indexes, integer overflow, and that a confidence is between 0 and 1, which all
-panic (`Confidence.of(x)` tests one from outside). A model is excluded as a `numerical_failure` if
-the check that the overlaps identify it overflows, its fit doesn't converge, or its deviance isn't
-finite. Without variation, we know of no lists that cause one, after a million random studies of up
-to ten lists. With it, a fit also fails if it's too flat, or clearly worse than without. If the fit
-that gives a `not_identified` model its AIC ever failed, its deviance would be taken as 0, which can
-only widen the interval across models.
+### Checked at run time
+A bad index, an integer overflow, or a confidence that isn't between 0 and 1 causes a panic. Use
+`Confidence.of(x)` to test a confidence that comes from outside.
+
+A model is excluded as a `numerical_failure` if the check that the overlaps identify it overflows,
+its fit doesn't converge, or its deviance isn't finite. Without variation, we know of no lists that
+cause one, after a million random studies of up to ten lists. With it, a fit also fails if it's too
+flat, or clearly worse than without. If the fit that gives a `not_identified` model its AIC ever
+failed, its deviance would be taken as 0, which can only widen the interval across models.
